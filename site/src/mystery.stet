@@ -1,0 +1,86 @@
+// A walk, the clues that it leaves, and the question that those clues have to settle.
+import ./clues { Evidence, Overlap, Step, Stretch, agrees_up_to, is_solution, is_stroke }
+import ./paws
+import ./solver
+import ./spots { Spot }
+
+// An afternoon in the making. The only way to add a clue is to take a step, so the clues can't
+// disagree with the walk.
+pub type Walk { pub readonly evidence: Evidence, pub readonly route: List<Step> }
+  claim is_stroke(@evidence, @route) and agrees_up_to(@evidence, @route, @route.size)
+  claim @route.size == @evidence.stretches.size
+  claim every index, step in @route { step.stretch == index }
+  claim every overlap in @evidence.overlaps { 0 <= overlap.under < overlap.top < @route.size }
+
+pub fn Walk.new() -> Walk {
+  Walk { evidence: Evidence { stretches: [], overlaps: [] }, route: [] }
+}
+
+// Walks on to a spot, treading on the earlier stretches whose indexes are in `crossed`.
+pub fn Walk.go(edit self, to: Spot, crossed: [Int] = [], is_scuffed: Bool = false) {
+  require crossed.all(under => 0 <= under < @route.size)
+  claim @route.size == old @route.size + 1 and clues.end_of(@route) == to
+
+  (from, top) = (clues.end_of(@route), @route.size)
+  prints = paws.leaving(from, clues.last_prints(@evidence, @route))
+  spec (evidence, route) = (@evidence, @route)
+  @evidence.stretches.push(Stretch { from, to, prints, is_scuffed })
+  @evidence.overlaps.append(crossed.map(under => Overlap { top, under }))
+  @route.push(Step { stretch: top, from, to })
+
+  // The new clues are all about the new step, so the earlier steps still agree with them.
+  prove every i in 0..top { clues.agrees(@evidence, @route[..i], @route[i]) } by {
+    prove clues.agrees(evidence, route[..i], route[i])
+  }
+
+  prove every under in crossed { @route[..top][under].stretch == under }
+  prove clues.agrees(@evidence, @route[..top], @route[top])
+}
+
+pub type Verdict = cake_first | bath_first
+
+// What a route says about the cake and the bath. It says nothing unless it visits each just once.
+pub fn verdict_of(route: [Step]) -> Verdict? {
+  claim (result is not none) == (visits(route, :cake) == 1 and visits(route, :bath) == 1)
+  claim if result is some(verdict) {
+    any cake in 0..route.size {
+      any bath in 0..route.size {
+        route[cake].to == :cake
+          and route[bath].to == :bath
+          and (verdict == :cake_first) == (cake < bath)
+      }
+    }
+  }
+
+  if visits(route, :cake) != 1 or visits(route, :bath) != 1 { return none }
+  cake = try route.find_where(step => step.to == :cake)
+  bath = try route.find_where(step => step.to == :bath)
+  if cake < bath { :cake_first } else { :bath_first }
+}
+
+pub fn visits(route: [Step], spot: Spot) -> Int { route.count(step => step.to == spot) }
+
+pub type Mystery {
+  pub readonly evidence: Evidence,
+  pub readonly real_walk: List<Step>,
+  pub readonly solutions: List<List<Step>>,
+  pub readonly verdict: Verdict,
+}
+  claim is_solution(@evidence, @real_walk) and verdict_of(@real_walk) == @verdict
+  claim every route: List<Step> { @solutions.has(route) == is_solution(@evidence, route) }
+
+  // Whichever route a player finds, its replay tells the truth about the cake and the bath.
+  claim every route: List<Step> {
+    if is_solution(@evidence, route) { verdict_of(route) == @verdict }
+  }
+
+// Makes a mystery of a walk, unless it's unfinished or its clues leave the verdict in doubt.
+pub fn Mystery.of(walk: Walk) -> Mystery? {
+  claim if result is some(it) { it.evidence == walk.evidence and it.real_walk == walk.route }
+
+  if clues.end_of(walk.route) != spots.finish { return none }
+  verdict = try verdict_of(walk.route)
+  solutions = solver.solutions(walk.evidence)
+  if solutions.any(route => verdict_of(route) != verdict) { return none }
+  Mystery { evidence: walk.evidence, real_walk: walk.route, solutions, verdict }
+}
