@@ -1,9 +1,14 @@
 // A smooth line, kept as a chain of short segments.
-import ./geometry { Point, Segment }
+import ./geometry { Bounds, Point, Segment }
 
 const segment_length = 16.0
 
-pub type Curve { pub readonly segments: List<Segment>, pub readonly length: F64 }
+pub type Curve {
+  pub readonly segments: List<Segment>,
+  pub readonly length: F64,
+  longest_segment: F64,
+  bounds: Bounds,
+}
 
 // A place on a curve, and the way that the curve runs there.
 pub data Pose { point: Point, heading: Point }
@@ -17,7 +22,8 @@ pub fn Curve.new(from: Point, to: Point, bend: Bend) -> Curve {
   count = (from.distance_to(to) / segment_length).to_int_clamped(1, 1000)
   points = List.filled_by(count + 1, i => bent_point(line, bend, F64(i) / F64(count)))
   segments = List.filled_by(count, i => Segment { from: points[i], to: points[i + 1] })
-  Curve { segments, length: segments.sum(length_of) }
+  longest_segment = segments.map(length_of).max() else 0.0
+  Curve { segments, length: segments.sum(length_of), longest_segment, bounds: Bounds(points) }
 }
 
 fn bent_point(line: Segment, bend: Bend, share: F64) -> Point {
@@ -54,6 +60,19 @@ pub fn Curve.distance_to(self, point: Point) -> F64 {
   var least = F64.infinity()
   for segment in @segments { least = min(least, segment.distance_to(point)) }
   least
+}
+
+// This gives `distance_to(point) < reach`, but skips the segments that can't have come close yet.
+pub fn Curve.passes_within(self, point: Point, reach: F64) -> Bool {
+  if not @bounds.has(point, reach) { return false }
+  var index = 0
+  while index < @segments.size {
+    gap = @segments[index].distance_to(point) - reach
+    if gap < 0.0 { return true }
+    index += 1 + (gap / @longest_segment).to_int_clamped(0, 1000)
+  }
+
+  false
 }
 
 // How far along the curve it comes closest to a point.

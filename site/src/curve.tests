@@ -19,3 +19,8 @@ test "a point is measured against the nearest part of the curve" {
   expect straight.distance_to(Point(70.0, 30.0)).is_near(30.0, 0.001)
   expect straight.distance_along(Point(70.0, 30.0)).is_near(70.0, 0.001)
 }
+
+test "the quick test of nearness agrees with the slow one" (x: u8, y: u8, reach: u8) {
+  point = Point(F64(x) - 40.0, F64(y) - 100.0)
+  expect bowed.passes_within(point, F64(reach)) == (bowed.distance_to(point) < F64(reach))
+}

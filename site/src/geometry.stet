@@ -21,8 +21,11 @@ pub fn Segment.at(self, share: F64) -> Point { @from + (@to - @from) * share }
 
 // How far along the segment, from 0 to 1, it comes closest to a point.
 pub fn Segment.share_nearest(self, point: Point) -> F64 {
-  span = @to - @from
-  ((point - @from).dot(span) / span.dot(span)).clamp(0.0, 1.0)
+  // Laying out a case spends most of its time here, so this works on plain numbers.
+  (across, down) = (@to.x - @from.x, @to.y - @from.y)
+  share =
+    ((point.x - @from.x) * across + (point.y - @from.y) * down) / (across * across + down * down)
+  if share < 0.0 { 0.0 } else if share > 1.0 { 1.0 } else { share }
 }
 
 pub fn Segment.distance_to(self, point: Point) -> F64 {
@@ -36,4 +39,21 @@ pub fn Segment.crossing(self, other: Segment) -> Point? {
   if turn == 0.0 { return none }
   (my_share, their_share) = (gap.cross(theirs) / turn, gap.cross(mine) / turn)
   if 0.0 <= my_share < 1.0 and 0.0 <= their_share < 1.0 { @at(my_share) } else { none }
+}
+
+// The smallest upright rectangle that holds some points.
+pub data Bounds { low: Point, high: Point }
+
+pub fn Bounds.new(points: [Point]) -> Bounds {
+  var low = points[0], high = points[0]
+  for point in points {
+    low = Point(min(low.x, point.x), min(low.y, point.y))
+    high = Point(max(high.x, point.x), max(high.y, point.y))
+  }
+
+  Bounds { low, high }
+}
+
+pub fn Bounds.has(self, point: Point, margin: F64) -> Bool {
+  @low.x - margin <= point.x <= @high.x + margin and @low.y - margin <= point.y <= @high.y + margin
 }

@@ -1,25 +1,30 @@
 // The lines that a dog can take from one spot to another, and which of them can be read together.
 import ./curve { Bend, Curve }
 import ./floor_plan { position, spot_radius, track_width }
-import ./geometry { Point }
+import ./geometry { Point, Segment }
 import ./spots { Spot }
 
-const longest_lane = 540.0
+const longest_lane = 660.0
 
 // Two tracks that don't cross keep their middles this far apart.
 const track_gap = track_width + 3.0
 
 // This is the sine of the shallowest angle at which it's still plain which track is on top.
-const least_crossing_sine = 0.7
+const least_crossing_sine = 0.62
 
 // Within this distance of their crossing, two tracks may touch.
-pub const crossing_radius = 46.0
+const crossing_radius = 46.0
+
+// A track keeps this far from any spot but its own two, and a crossing from every spot.
+const spot_clearance = spot_radius + track_width
 
 const bends: List<Bend> = [
   Bend { wiggle: 0.045 },
   Bend { bow: 0.16, wiggle: -0.02 },
   Bend { bow: -0.16, wiggle: 0.02 },
   Bend { bow: 0.32, wiggle: 0.03 },
+  Bend { wiggle: 0.13 },
+  Bend { wiggle: -0.13 },
   Bend { bow: -0.32, wiggle: -0.03 },
 ]
 
@@ -44,13 +49,9 @@ pub fn survey() -> List<Lane> {
 }
 
 fn has_room(lane: Lane) -> Bool {
-  clears_spots = Spot.all.all(spot => {
-    spot == lane.from
-      or spot == lane.to
-      or lane.curve.distance_to(position(spot)) > spot_radius + track_width
-  })
-
-  clears_spots and (floor_plan.walls + floor_plan.obstacles).all(wall => {
+  others = Spot.all.filter(spot => spot != lane.from and spot != lane.to)
+  if others.any(spot => lane.curve.passes_within(position(spot), spot_clearance)) { return false }
+  (floor_plan.walls + floor_plan.obstacles).all(wall => {
     lane.curve.segments.all(segment => wall.distance_to(segment.to) > track_width * 0.8)
   })
 }
@@ -59,28 +60,30 @@ fn has_room(lane: Lane) -> Bool {
 pub type Meeting = apart | crossing(Point) | muddle
 
 pub fn meeting(one: Lane, other: Lane) -> Meeting {
-  var crossing: Point? = none
-  for mine in one.curve.segments {
-    if is_under_spot(one, mine.to) and is_under_spot(one, mine.from) { continue }
-    for theirs in other.curve.segments {
-      point = mine.crossing(theirs) else continue
-      if mine.direction().cross(theirs.direction()).abs() < least_crossing_sine { return :muddle }
-      crossing = point
+  (mine, theirs) = (segments_near(one, other), segments_near(other, one))
+  if mine.is_empty() and theirs.is_empty() { return :apart }
+  point = steep_crossing(mine, theirs) else return :muddle
+  is_brief = (mine + theirs).all(segment => segment.to.distance_to(point) < crossing_radius)
+  is_in_the_open = Spot.all.all(spot => position(spot).distance_to(point) > spot_clearance)
+  if is_brief and is_in_the_open { :crossing(point) } else { :muddle }
+}
+
+// The parts of a lane that touch another, leaving out what's hidden under its own spots.
+fn segments_near(lane: Lane, other: Lane) -> List<Segment> {
+  lane.curve.segments.filter(
+    it => other.curve.passes_within(it.to, track_gap) and not is_under_spot(lane, it.to)
+  )
+}
+
+fn steep_crossing(mine: [Segment], theirs: [Segment]) -> Point? {
+  for one in mine {
+    for other in theirs {
+      point = one.crossing(other) else continue
+      if one.direction().cross(other.direction()).abs() >= least_crossing_sine { return point }
     }
   }
 
-  if grazes(one, other, crossing) or grazes(other, one, crossing) { return :muddle }
-  if crossing is some(point) { :crossing(point) } else { :apart }
-}
-
-// Whether a lane comes too close to another, away from their crossing.
-fn grazes(lane: Lane, other: Lane, crossing: Point?) -> Bool {
-  lane.curve.segments.any(segment => {
-    point = segment.to
-    is_excused = is_under_spot(lane, point)
-      or (crossing is some(middle) and middle.distance_to(point) < crossing_radius)
-    not is_excused and other.curve.distance_to(point) < track_gap
-  })
+  none
 }
 
 fn is_under_spot(lane: Lane, point: Point) -> Bool {

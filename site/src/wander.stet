@@ -17,18 +17,21 @@ pub data Tread { under: Int, point: Point }
 pub data Leg { lane: Lane, treads: List<Tread> }
 
 // A leg while the search is on, with its lane as an index so that it's cheap to copy.
-data Choice { lane: Int, to: Spot, treads: List<Tread> }
+data Choice { lane: Int, from: Spot, to: Spot, treads: List<Tread> }
 
 pub type Wanderer {
-  lanes: List<Lane> = lanes.survey(),
+  lanes: List<Lane>,
 
   // Comparing two lanes is slow, and the same pairs come up again and again.
-  meetings: Map<Int, Meeting> = Map(),
+  meetings: List<Meeting?>,
   taken: List<Choice> = [],
   dead_ends: Int = 0,
 }
 
-pub fn Wanderer.new() -> Wanderer { Wanderer {} }
+pub fn Wanderer.new() -> Wanderer {
+  all = lanes.survey()
+  Wanderer { lanes: all, meetings: List.filled(all.size * all.size, none) }
+}
 
 // A walk of so many legs from the doormat to the basket, with one visit to the cake and one to the
 // bath. It's none if this try came to nothing.
@@ -59,13 +62,14 @@ fn Wanderer.extend(edit self, edit rng: Rng, legs_left: Int) -> Bool {
 
 fn Wanderer.choices(edit self, legs_left: Int) -> List<Choice> {
   here = @taken.last()?.to else spots.start
+  destinations = Spot.all.filter(to => @may_visit(to, legs_left) and not @has_joined(here, to))
   var choices = List<Choice>()
   for lane in 0..@lanes.size {
     (one, other) = (@lanes[lane].from, @lanes[lane].to)
     if one != here and other != here { continue }
     to = if one == here { other } else { one }
-    if not @may_visit(to, legs_left) or @has_joined(one, other) { continue }
-    if @treads_of(lane) is some(treads) { choices.push(Choice { lane, to, treads }) }
+    if not destinations.has(to) { continue }
+    if @treads_of(lane) is some(treads) { choices.push(Choice { lane, from: here, to, treads }) }
   }
 
   choices
@@ -85,7 +89,10 @@ fn Wanderer.visits(self, spot: Spot) -> Int { @taken.count(choice => choice.to =
 
 // Only one track joins any two spots, so a route can be told by naming its spots.
 fn Wanderer.has_joined(self, one: Spot, other: Spot) -> Bool {
-  @taken.any(choice => @lanes[choice.lane].from == one and @lanes[choice.lane].to == other)
+  @taken.any(
+    choice => (choice.from == one and choice.to == other)
+      or (choice.from == other and choice.to == one)
+  )
 }
 
 // Where a lane would cross the walk so far, or none if that would be hard to read.
@@ -115,7 +122,7 @@ fn is_crowded(point: Point, treads: [Tread]) -> Bool {
 fn Wanderer.meeting(edit self, one: Int, other: Int) -> Meeting {
   (low, high) = (min(one, other), max(one, other))
   pair = low * @lanes.size + high
-  if @meetings.get(pair) is some(known) { return known }
+  if @meetings[pair] is some(known) { return known }
   meeting = lanes.meeting(@lanes[low], @lanes[high])
   @meetings[pair] = meeting
   meeting

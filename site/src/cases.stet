@@ -1,0 +1,48 @@
+// Turns a level and a number into a case to solve. The same pair always gives the same case.
+import random { Rng }
+import ./curve { Curve }
+import ./geometry { Point }
+import ./levels { Level }
+import ./mystery { Mystery, Walk }
+import ./wander { Leg, Wanderer }
+
+// After this many walks, the one that fits its level best will do.
+const patience = 400
+
+pub type Number = Int where 1 <= it <= 999_999
+
+pub data Crossing { top: Int, under: Int, point: Point }
+
+// There's a curve for each of the mystery's stretches, and a crossing for each of its overlaps.
+pub data Case { mystery: Mystery, curves: List<Curve>, crossings: List<Crossing> }
+
+pub fn generate(level: Level, number: Number) -> Case {
+  var rng = random.stream(number, Int(level)), wanderer = Wanderer()
+  var best: Case? = none, least_misfit = Int.max_value(), tries = 0
+  loop {
+    if (least_misfit == 0 or tries >= patience) and best is some(found) { return found }
+    tries += 1
+    legs = wanderer.wander(edit rng, level.stretches) else continue
+    found = case_of(legs, pick_scuffs(edit rng, level)) else continue
+    misfit = level.misfit(found.mystery)
+    if misfit < least_misfit {
+      least_misfit = misfit
+      best = found
+    }
+  }
+}
+
+// The first and last stretches are never scuffed, since their direction is no secret.
+fn pick_scuffs(edit rng: Rng, level: Level) -> List<Int> {
+  rng.sample(List.filled_by(level.stretches - 2, index => index + 1), level.scuffs)
+}
+
+fn case_of(legs: [Leg], scuffs: [Int]) -> Case? {
+  var walk = Walk(), crossings = List<Crossing>()
+  for top, leg in legs {
+    walk.go(leg.lane.to, crossed: leg.treads.map(it => it.under), is_scuffed: scuffs.has(top))
+    crossings.append(leg.treads.map(it => Crossing { top, under: it.under, point: it.point }))
+  }
+
+  Case { mystery: try Mystery.of(walk), curves: legs.map(leg => leg.lane.curve), crossings }
+}
