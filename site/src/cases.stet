@@ -40,6 +40,7 @@ fn pick_scuffs(edit rng: Rng, level: Level) -> List<Int> {
 fn case_of(legs: [Leg], scuffs: [Int]) -> Case? {
   var walk = Walk(), crossings = List<Crossing>()
   for top, leg in legs {
+    // allow(slow-guard): A leg treads on only a few others.
     walk.go(leg.lane.to, crossed: leg.treads.map(it => it.under), is_scuffed: scuffs.has(top))
     crossings.append(leg.treads.map(it => Crossing { top, under: it.under, point: it.point }))
   }

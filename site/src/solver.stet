@@ -38,7 +38,7 @@ pub fn solutions(evidence: Evidence) -> List<List<Step>> {
   solutions_from(evidence, [])
 }
 
-spec fn begins_with(route: [Step], beginning: [Step]) -> Bool {
+pub spec fn begins_with(route: [Step], beginning: [Step]) -> Bool {
   beginning.size <= route.size and route[..beginning.size] == beginning
 }
 

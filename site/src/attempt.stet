@@ -1,0 +1,103 @@
+// A player's tracing of one mystery. Every way of playing goes through this type.
+import ./clues { Objection, Step, agrees_up_to, is_solution, is_stroke, is_true_of }
+import ./mystery { Mystery, Verdict, verdict_of }
+import ./solver { begins_with }
+import ./spots { Spot }
+
+pub type Attempt { pub readonly mystery: Mystery, pub readonly route: List<Step> }
+  // Whatever a player does, the tracing is one unbroken line that uses no stretch twice.
+  claim is_stroke(@mystery.evidence, @route)
+
+pub type Outcome = unfinished | rejected(Objection) | solved(Verdict)
+
+// What the dog's scent says: the step to take next, or how many steps are worth keeping.
+pub type Hint = onward(Step) | astray(keep: Int)
+
+pub fn Attempt.new(take mystery: Mystery) -> Attempt { Attempt { mystery, route: [] } }
+
+pub fn Attempt.here(self) -> Spot { clues.end_of(@route) }
+
+pub fn Attempt.open_steps(self) -> List<Step> { solver.open_steps(@mystery.evidence, @route) }
+
+// Follows the untraced stretch that leads from here to a spot, if there is one. The clues have no
+// say in this, since reading them is the player's job.
+pub fn Attempt.go(edit self, to: Spot) -> Bool {
+  claim result == any step: Step {
+    solver.is_open(@mystery.evidence, old @route, step) and step.to == to
+  }
+
+  claim if result {
+    @here() == to and @route.size == old @route.size + 1 and begins_with(@route, old @route)
+  }
+
+  claim if not result { @route == old @route }
+
+  step = @open_steps().first_where(it => it.to == to) else return false
+  @route.push(step)
+  true
+}
+
+// Takes back all but the first `count` steps.
+pub fn Attempt.rewind(edit self, count: Size) {
+  claim @route == (old @route)[..min(count, old @route.size)]
+
+  @route.truncate(count)
+}
+
+pub fn Attempt.outcome(self) -> Outcome {
+  spec evidence = @mystery.evidence
+  claim (result is :unfinished) == (@here() != spots.finish)
+  claim (result is :solved(_)) == is_solution(evidence, @route)
+  claim if result is :solved(verdict) {
+    verdict_of(@route) == verdict and verdict_of(@mystery.real_walk) == verdict
+  }
+
+  claim if result is :rejected(objection) {
+    is_true_of(objection, evidence, @route) and agrees_up_to(evidence, @route, objection.at)
+  }
+
+  if @here() != spots.finish { return :unfinished }
+  if clues.judge(@mystery.evidence, @route) is some(objection) { return :rejected(objection) }
+  :solved(@mystery.verdict)
+}
+
+spec fn Attempt.can_be_finished(self, beginning: [Step]) -> Bool {
+  any route in @mystery.solutions { begins_with(route, beginning) }
+}
+
+// It's none only when there's nothing left to do.
+pub fn Attempt.hint(self) -> Hint? {
+  claim if result is some(:onward(step)) { @can_be_finished(@route + [step]) }
+  claim if result is some(:astray(keep)) {
+    0 <= keep < @route.size
+      and @can_be_finished(@route[..keep])
+      and not @can_be_finished(@route[..keep + 1])
+  }
+
+  claim if result is none { is_solution(@mystery.evidence, @route) }
+
+  prove @mystery.solutions.has(@mystery.real_walk)
+  nearest = @mystery.solutions.max_by(route => shared_steps(route, @route))
+    else panic("the real walk is always a solution")
+  prove @mystery.solutions.has(nearest)
+  keep = shared_steps(nearest, @route)
+  if keep < @route.size {
+    prove every route in @mystery.solutions { not begins_with(route, @route[..keep + 1]) } by {
+      prove shared_steps(route, @route) <= keep
+    }
+
+    return :astray(keep)
+  }
+
+  :onward(try nearest.get(keep))
+}
+
+// How many steps two routes take before they part.
+fn shared_steps(one: [Step], other: [Step]) -> Size {
+  claim result <= min(one.size, other.size) and one[..result] == other[..result]
+  claim if result < min(one.size, other.size) { one[result] != other[result] }
+
+  var count: Size = 0
+  while count < min(one.size, other.size) and one[count] == other[count] { count += 1 }
+  count
+}

@@ -1,0 +1,55 @@
+import ./mystery { Walk }
+import ./samples
+
+// The dog loops from the cat by the cake, and then by the bath, treading on the first loop.
+fn two_loops() -> Attempt {
+  var walk = Walk()
+  for spot in samples.cake_first {
+    walk.go(spot, crossed: if spot == :teddy { [2] } else { List<Int>() })
+  }
+
+  Attempt(Mystery.of(walk) else panic("the clues leave the verdict in doubt"))
+}
+
+fn traced(places: [Spot]) -> Attempt {
+  var attempt = two_loops()
+  for spot in places { expect attempt.go(spot) }
+  attempt
+}
+
+test "a tracing can't jump, or use a stretch again" {
+  var attempt = traced([:cat])
+  expect not attempt.go(:gnome) and not attempt.go(:doormat) and not attempt.go(:cat)
+  attempt.rewind(0)
+  expect attempt.here() == :doormat and attempt.go(:cat)
+}
+
+test "a tracing is judged only when it reaches the basket" {
+  expect traced(samples.bath_first[..7]).outcome() == :unfinished
+  expect traced(samples.bath_first).outcome() == :rejected(Objection { at: 2, clue: :overlap(2) })
+  expect traced(samples.cake_first).outcome() == :solved(:cake_first)
+}
+
+test "a hint names the wrong turning, even before any clue speaks against it" {
+  expect traced([:cat]).hint() == :onward(Step { stretch: 1, from: :cat, to: :cake })
+  expect traced([:cat, :bath]).hint() == :astray(1)
+  expect traced(samples.cake_first).hint() is none
+}
+
+test "nobody gets stuck short of the basket, and hints finish any tracing" (turnings: List<u8>) {
+  var attempt = two_loops()
+  for turning in turnings {
+    if attempt.here() == :basket { break }
+    steps = attempt.open_steps()
+    expect attempt.go(steps[Int(turning) % steps.size].to)
+  }
+
+  while attempt.hint() is some(hint) {
+    match hint {
+      :onward(step) => expect attempt.go(step.to)
+      :astray(keep) => attempt.rewind(keep)
+    }
+  }
+
+  expect attempt.outcome() == :solved(:cake_first)
+}
