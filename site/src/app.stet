@@ -1,3 +1,8 @@
+import ./board { Board }
+import ./cases
+
+var current = cases.generate(:puppy, 1)
+
 view Page() {
-  <main class="flow narrow"><h1>"Where the Dog Went"</h1></main>
+  <main><h1>"Where the Dog Went"</h1><Board case={@current}/></main>
 }

@@ -7,7 +7,7 @@ import ./mystery { Mystery, Walk }
 import ./wander { Leg, Wanderer }
 
 // After this many walks, the one that fits its level best will do.
-const patience = 400
+const patience = 1000
 
 pub type Number = Int where 1 <= it <= 999_999
 

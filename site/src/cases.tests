@@ -24,3 +24,9 @@ test "the first cases of each level fit it, and either verdict comes up" {
   expect mysteries.all(it => level.misfit(it) == 0)
   expect 0 < mysteries.count(it => it.verdict == :cake_first) < 10
 }
+
+// Links and saved tracings name a case by its number, so a change here changes what they mean.
+test "a number always gives the same case" {
+  expect generate(:puppy, 1).mystery.real_walk.map(step => step.to)
+    == [:teddy, :paint, :mud, :tulips, :teddy, :bath, :cake, :flour, :mud, :cat, :basket]
+}

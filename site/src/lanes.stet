@@ -18,6 +18,9 @@ const crossing_radius = 46.0
 // A track keeps this far from any spot but its own two, and a crossing from every spot.
 const spot_clearance = spot_radius + track_width
 
+// Two tracks from one spot look like a single knot if they cross any nearer to it than this.
+const tangle_radius = 115.0
+
 const bends: List<Bend> = [
   Bend { wiggle: 0.045 },
   Bend { bow: 0.16, wiggle: -0.02 },
@@ -65,7 +68,11 @@ pub fn meeting(one: Lane, other: Lane) -> Meeting {
   point = steep_crossing(mine, theirs) else return :muddle
   is_brief = (mine + theirs).all(segment => segment.to.distance_to(point) < crossing_radius)
   is_in_the_open = Spot.all.all(spot => position(spot).distance_to(point) > spot_clearance)
-  if is_brief and is_in_the_open { :crossing(point) } else { :muddle }
+  is_tangle = [one.from, one.to].any(spot => {
+    (spot == other.from or spot == other.to) and position(spot).distance_to(point) < tangle_radius
+  })
+
+  if is_brief and is_in_the_open and not is_tangle { :crossing(point) } else { :muddle }
 }
 
 // The parts of a lane that touch another, leaving out what's hidden under its own spots.

@@ -7,9 +7,9 @@ import ./solver
 // level has no traps at all, so each of its turnings can be chosen on the spot.
 pub table Level | stretches: Int | scuffs: Int | stains: Int | overlaps: Int | traps: Int {
   puppy         | 11             | 0           | 1           | 1             | 0
-  scamp         | 16             | 0           | 2           | 2             | 0
-  rascal        | 21             | 0           | 2           | 2             | 2
-  menace        | 24             | 6           | 3           | 2             | 3
+  scamp         | 16             | 0           | 2           | 1             | 1
+  rascal        | 20             | 0           | 2           | 2             | 2
+  menace        | 23             | 6           | 3           | 2             | 3
 }
 
 // The wrong turnings that the toes don't give away, by what does. A trap is one that no clue speaks
@@ -37,13 +37,16 @@ pub fn wrong_turnings(mystery: Mystery) -> Turnings {
   turnings
 }
 
-// How far a mystery is from what a level asks for, where 0 is a perfect fit.
+// How far a mystery is from what a level asks for, where 0 is a perfect fit. Every level also wants
+// two stretches in five to be stained, and no more than two solutions.
 pub fn Level.misfit(self, mystery: Mystery) -> Int {
   turnings = wrong_turnings(mystery)
+  is_drab = mystery.evidence.stretches.count(it => it.prints != :plain) * 5 < @stretches * 2
   unwanted_traps = if self == :puppy { turnings.traps } else { 0 }
   max(@stains - turnings.stains, 0)
     + max(@overlaps - turnings.overlaps, 0)
     + max(@traps - turnings.traps, 0)
     + max(mystery.solutions.size - 2, 0)
     + 3 * unwanted_traps
+    + (if is_drab { 1 } else { 0 })
 }

@@ -133,5 +133,6 @@ fn Wanderer.appeal(self, choice: Choice) -> F64 {
   is_errand = choice.to is :cake | :bath
   is_fork = @visits(choice.to) > 0
   is_spill = paws.source_at(choice.to) is not none
-  F64(1 + 2 * choice.treads.size) * (if is_errand or is_fork or is_spill { 2.0 } else { 1.0 })
+  interest = if is_spill and not is_fork { 8 } else if is_errand or is_fork { 4 } else { 1 }
+  F64(interest * (1 + 2 * choice.treads.size))
 }

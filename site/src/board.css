@@ -1,0 +1,12 @@
+.board { display: block; width: 100%; --coat: #e0a458; --ears: #9c5f28; --muzzle: #fdf0d8; }
+
+.spot text {
+  font-size: 15px;
+  font-weight: 700;
+  text-anchor: middle;
+  fill: #3a2a20;
+  stroke: #fbf3e1;
+  stroke-width: 5;
+  stroke-linejoin: round;
+  paint-order: stroke;
+}

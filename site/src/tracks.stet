@@ -1,0 +1,93 @@
+// The paw prints.
+import ./clues { Stretch }
+import ./curve { Curve }
+import ./floor_plan { spot_radius, track_width }
+import ./geometry { Point }
+import ./paws { Prints }
+
+const stride = 26.0
+
+// Each shape points right. A stain colors --toes, --pad and --speck, and fades from them in turn.
+pub view PrintShapes() {
+  <g id="paw">
+    <path
+      d="M-8.5 0c-2-4-1-7.5 2.5-7c3 .5 7.5 3 7.5 7s-4.5 6.5-7.5 7c-3.5 .5-4.5-3-2.5-7z"
+      fill="var(--pad)"
+    />
+    <circle cx="-3.5" r="2.9" fill="var(--speck)" stroke="none"/>
+    for side in [-1, 1] {
+      <g transform="scale(1 {side})" fill="var(--toes)">
+        <ellipse cx="7.2" cy="2.9" rx="3.4" ry="2.4" transform="rotate(4)"/>
+        <ellipse cx="7.4" cy="3.6" rx="3.1" ry="2.2" transform="rotate(39)"/>
+      </g>
+    }
+  </g>
+
+  // A scuff looks the same from either end.
+  <g id="scuff">
+    <ellipse rx="9" ry="4.2" fill="var(--pad)"/>
+    <circle r="2.9" fill="var(--speck)" stroke="none"/>
+    <ellipse cx="2" cy="-7" rx="7" ry="1.6" fill="var(--toes)"/>
+    <ellipse cx="-2" cy="7" rx="7" ry="1.6" fill="var(--toes)"/>
+  </g>
+}
+
+pub fn path_of(curve: Curve) -> Text {
+  points = [curve.segments[0].from] + curve.segments.map(segment => segment.to)
+  "M" + points.map(coordinates).join("L")
+}
+
+pub fn coordinates(point: Point) -> Text { "{point.x.to_fixed(1)} {point.y.to_fixed(1)}" }
+
+// Where the prints go, left paw and right in turn, as far as `reach` along the curve.
+fn placements(curve: Curve, reach: F64) -> List<Text> {
+  margin = spot_radius + 10.0
+  span = curve.length - 2.0 * margin
+  gaps = (span / stride).to_int_clamped(1, 100)
+  var placements = List<Text>()
+  for index in 0..=gaps {
+    distance = margin + span * F64(index) / F64(gaps)
+    if distance > reach { break }
+    pose = curve.pose_at(distance)
+    point = pose.point + pose.heading.turned() * (if index % 2 == 0 { 3.2 } else { -3.2 })
+    placements.push("translate({coordinates(point)}) rotate({pose.heading.degrees().to_fixed(0)})")
+  }
+
+  placements
+}
+
+// A track paints the floor again before its prints, and so hides the tracks that it treads on.
+// Only the first `reach` of it is drawn.
+pub view Track(stretch: Stretch, curve: Curve, reach: F64 = F64.infinity()) {
+  live path = path_of(curve)
+  live dashes: Text? = if reach < curve.length { "{reach} {curve.length}" } else { none }
+
+  <Stained prints={stretch.prints}>
+    <g class="band" stroke-dasharray={@dashes}>
+      <path class="shadow" d={@path} stroke-width={track_width + 9.0}/>
+      <path class="edge" d={@path} stroke-width={track_width + 1.0}/>
+      <path d={@path} stroke="url(#ground)" stroke-width={track_width - 2.0}/>
+      <path class="smear" d={@path} stroke-width={track_width - 2.0}/>
+    </g>
+    for index, placement in placements(curve, reach) key index {
+      <Print is_scuffed={stretch.is_scuffed} transform={placement}/>
+    }
+  </Stained>
+}
+
+view Print(is_scuffed: Bool, transform: Str) {
+  if is_scuffed {
+    <use href="#scuff" transform={transform}/>
+  } else {
+    <use href="#paw" transform={transform}/>
+  }
+}
+
+view Stained(prints: Prints, children: view()) {
+  match prints {
+    :plain => <g class="prints">children()</g>
+    :stained(substance, strength) => <g class="prints {substance.name} {strength.name}">
+      children()
+    </g>
+  }
+}
