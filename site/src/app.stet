@@ -1,8 +1,17 @@
 import ./board { Board }
-import ./cases
-
-var current = cases.generate(:puppy, 1)
+import ./notebook { Notebook }
 
 view Page() {
-  <main><h1>"Where the Dog Went"</h1><Board case={@current}/></main>
+  <div class="page">
+    <header>
+      <hgroup>
+        <h1>"Where the Dog Went"</h1>
+        <p>"Did the cake fall before the bath, or after?"</p>
+      </hgroup>
+    </header>
+    <main>
+      <div class="frame"><Board/></div>
+      <Notebook/>
+    </main>
+  </div>
 }

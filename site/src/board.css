@@ -10,3 +10,5 @@
   stroke-linejoin: round;
   paint-order: stroke;
 }
+
+.here { fill: #fff6e650; stroke: var(--yarn); stroke-width: 4; }

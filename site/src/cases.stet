@@ -1,5 +1,6 @@
 // Turns a level and a number into a case to solve. The same pair always gives the same case.
 import random { Rng }
+import ./clues { Step }
 import ./curve { Curve }
 import ./geometry { Point }
 import ./levels { Level }
@@ -15,6 +16,12 @@ pub data Crossing { top: Int, under: Int, point: Point }
 
 // There's a curve for each of the mystery's stretches, and a crossing for each of its overlaps.
 pub data Case { mystery: Mystery, curves: List<Curve>, crossings: List<Crossing> }
+
+// A step's curve, running the way that the step does.
+pub fn Case.curve_of(self, step: Step) -> Curve {
+  curve = @curves[step.stretch]
+  if @mystery.evidence.stretches[step.stretch].from == step.from { curve } else { curve.reversed() }
+}
 
 pub fn generate(level: Level, number: Number) -> Case {
   var rng = random.stream(number, Int(level)), wanderer = Wanderer()

@@ -24,3 +24,7 @@
 .shadow { stroke: #2c1a0a; opacity: 0.11; }
 .edge { stroke: #4a3524; opacity: 0.75; }
 .smear { stroke: var(--tint); opacity: var(--smear); }
+
+.faded { opacity: 0.35; }
+.yarn { fill: none; stroke-linecap: round; stroke-linejoin: round; }
+.swatch { flex: none; width: 3.6rem; height: auto; border-radius: 0.4rem; }

@@ -57,21 +57,29 @@ fn placements(curve: Curve, reach: F64) -> List<Text> {
 }
 
 // A track paints the floor again before its prints, and so hides the tracks that it treads on.
-// Only the first `reach` of it is drawn.
-pub view Track(stretch: Stretch, curve: Curve, reach: F64 = F64.infinity()) {
+// Only the first `reach` of it is drawn. Its children lie on it, and so under any later track.
+pub view Track(
+  stretch: Stretch,
+  curve: Curve,
+  reach: F64 = F64.infinity(),
+  is_faded: Bool = false,
+  children: view(),
+) {
   live path = path_of(curve)
-  live dashes: Text? = if reach < curve.length { "{reach} {curve.length}" } else { none }
 
   <Stained prints={stretch.prints}>
-    <g class="band" stroke-dasharray={@dashes}>
+    <g class="band" stroke-dasharray={dashes_to(reach, curve)}>
       <path class="shadow" d={@path} stroke-width={track_width + 9.0}/>
       <path class="edge" d={@path} stroke-width={track_width + 1.0}/>
       <path d={@path} stroke="url(#ground)" stroke-width={track_width - 2.0}/>
       <path class="smear" d={@path} stroke-width={track_width - 2.0}/>
     </g>
-    for index, placement in placements(curve, reach) key index {
-      <Print is_scuffed={stretch.is_scuffed} transform={placement}/>
-    }
+    <g class.faded={is_faded}>
+      for index, placement in placements(curve, reach) key index {
+        <Print is_scuffed={stretch.is_scuffed} transform={placement}/>
+      }
+    </g>
+    children()
   </Stained>
 }
 
@@ -90,4 +98,33 @@ view Stained(prints: Prints, children: view()) {
       children()
     </g>
   }
+}
+
+// A few prints by themselves, for the notebook. They point right unless `is_backward`.
+pub view Swatch(prints: Prints, is_scuffed: Bool = false, is_backward: Bool = false) {
+  <svg class="swatch" viewBox="-29 -16 58 32" aria-hidden="true">
+    <rect x="-29" y="-16" width="58" height="32" fill="#d6ad7c"/>
+    <Stained prints={prints}>
+      <path class="smear" d="M-29 0h58" stroke-width="32"/>
+      <g transform="rotate({if is_backward { 180 } else { 0 }})">
+        <Print is_scuffed={is_scuffed} transform="translate(-13 -3)"/>
+        <Print is_scuffed={is_scuffed} transform="translate(12 3)"/>
+      </g>
+    </Stained>
+  </svg>
+}
+
+// The red yarn that marks a player's tracing.
+pub view Yarn(curve: Curve, reach: F64 = F64.infinity()) {
+  live path = path_of(curve)
+
+  <g class="yarn" stroke-dasharray={dashes_to(reach, curve)}>
+    <path d={@path} stroke="#fff6e6" stroke-width="9"/>
+    <path d={@path} stroke="var(--yarn)" stroke-width="5.5"/>
+  </g>
+}
+
+// The dashes that draw a line only as far as `reach`.
+fn dashes_to(reach: F64, curve: Curve) -> Text? {
+  if reach < curve.length { "{reach.to_fixed(1)} {curve.length.to_fixed(0)}" } else { none }
 }

@@ -1,0 +1,25 @@
+/* The board is as large as it can be while the whole page fits in the window. */
+.page {
+  --notebook-width: 20.5rem;
+  --board-height: max(30rem, 100dvh - 13.5rem);
+  box-sizing: content-box;
+  max-width: calc(var(--board-height) * 1.5 + var(--notebook-width) + 1rem);
+  margin-inline: auto;
+  padding: 0.75rem 1rem 1rem;
+}
+
+header {
+  display: flex;
+  flex-wrap: wrap;
+  align-items: center;
+  justify-content: space-between;
+  gap: 0.5rem 1rem;
+  margin-bottom: 0.75rem;
+}
+
+h1 { margin: 0; font-size: 1.9rem; line-height: 1.1; }
+hgroup p { margin: 0; }
+
+main { display: grid; grid-template-columns: minmax(0, 1fr) var(--notebook-width); gap: 1rem; }
+
+.frame { align-self: start; overflow: hidden; border-radius: 1rem; box-shadow: 0 2px 10px #2c1a0a30; }

@@ -1,0 +1,23 @@
+// The case that's open, and all that a player can do to it.
+import ./attempt { Attempt }
+import ./cases
+import ./spots { Spot }
+
+pub var case = cases.generate(:puppy, 1)
+pub var attempt = Attempt(@case.mystery)
+
+pub live outcome = @attempt.outcome()
+pub live is_solved = @outcome is :solved(_)
+
+// The stretches are numbered in the order that they were walked, so they mustn't be offered in it.
+pub live choices = @attempt.open_steps().sorted_by(step => step.to.label)
+
+pub fn go(to: Spot) {
+  if @outcome == :unfinished { _ = @attempt.go(to) }
+}
+
+pub fn rewind(count: Size) { @attempt.rewind(count) }
+
+pub fn undo() {
+  if not @is_solved and @attempt.route.size > 0 { rewind(@attempt.route.size - 1) }
+}

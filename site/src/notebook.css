@@ -1,0 +1,25 @@
+.notebook {
+  display: flex;
+  flex-direction: column;
+  gap: 1rem;
+  padding: 1.1rem;
+  border: 1px solid var(--border);
+  border-radius: 1rem;
+  background: var(--card);
+}
+
+.progress { gap: 0.3rem; color: var(--muted-foreground); font-size: 0.85rem; }
+progress { width: 100%; }
+
+.entry { display: flex; flex: 1; flex-direction: column; gap: 0.8rem; min-height: 0; outline: none; }
+h3 { margin: 0 0 0.4rem; font-size: 1.3rem; }
+p { margin: 0; }
+.arrival { display: flex; align-items: center; gap: 0.7rem; }
+
+.choices { display: grid; gap: 0.4rem; margin: 0; padding: 0; list-style: none; }
+.choices li { margin: 0; }
+.choices button { justify-content: start; gap: 0.7rem; width: 100%; height: auto; padding: 0.45rem 0.6rem; text-align: start; }
+.choices small { display: block; color: var(--muted-foreground); font-weight: 400; }
+
+.tools { display: flex; gap: 0.4rem; }
+.tools button { flex: auto; padding-inline: 0.5rem; }

@@ -1,0 +1,30 @@
+import test_tabs { css, open_tab }
+import ./playing { choose, heading, solution, traced }
+
+with test_tabs
+
+test "a turning lists every untraced track, with its prints" {
+  tab = open_tab("/")
+  expect heading(tab) == "Start on the doormat" and tab.is_visible("0 of 11 stretches traced")
+  choose(tab, ["teddy", "paint", "mud"])
+  expect heading(tab) == "At the mud" and traced(tab) == 3
+  expect tab.texts(css(".arrival")) == ["Arrived with fresh paint prints"]
+  choices = tab.texts(css(".choices small"))
+  expect choices.map(it => it.cut('.').0.trim())
+    == ["fresh mud, heading there", "fresh flour, coming back", "fresh mud, heading there"]
+  expect choices[1].ends_with(
+    "It lies on top of the track between the teddy and the tulips. "
+      + "It lies under the track between the basket and the cat. "
+      + "It lies under the track between the mud and the cat."
+  )
+}
+
+test "Undo takes back one step, and Start over all of them" {
+  tab = open_tab("/")
+  expect tab.is_disabled("Undo") and tab.is_disabled("Start over")
+  choose(tab, solution[..3])
+  tab.click("Undo")
+  expect heading(tab) == "At the paint" and traced(tab) == 2
+  tab.click("Start over")
+  expect heading(tab) == "Start on the doormat" and traced(tab) == 0
+}
