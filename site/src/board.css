@@ -1,4 +1,4 @@
-.board { display: block; width: 100%; --coat: #e0a458; --ears: #9c5f28; --muzzle: #fdf0d8; }
+.board, .close-up { display: block; width: 100%; --coat: #e0a458; --ears: #9c5f28; --muzzle: #fdf0d8; }
 
 .spot text {
   font-size: 15px;
@@ -12,3 +12,8 @@
 }
 
 .here { fill: #fff6e650; stroke: var(--yarn); stroke-width: 4; }
+
+.lit { fill: none; stroke: black; stroke-width: 44; stroke-linecap: round; stroke-linejoin: round; }
+.shade { fill: #21140a; opacity: 0.55; transition: opacity 0.4s; @starting-style { opacity: 0; } }
+.clue { fill: none; stroke: #ffd83d; stroke-width: 5; }
+.close-up { height: auto; border-radius: 0.7rem; background: #9dbf72; }

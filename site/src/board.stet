@@ -3,21 +3,25 @@ import ./clues
 import ./dog { SleepingDog }
 import ./floor_plan { height, position, spot_radius, width }
 import ./game
+import ./geometry { Point }
 import ./mystery
 import ./props { Prop }
-import ./scenery { GroundPatterns, Scenery }
+import ./rebuttal { Rebuttal }
+import ./scenery { Ground, GroundPatterns, Scenery }
 import ./spots { Spot }
-import ./tracks { PrintShapes, Track, Yarn, coordinates }
+import ./tracks { PrintShapes, Track, Yarn, coordinates, path_of }
 
 pub view Board() {
   <svg class="board" viewBox="0 0 {width} {height}" role="img" aria-label="The house and the yard">
     <defs><GroundPatterns/><PrintShapes/></defs>
-    <Scenery/>
+    <Ground/>
     <Tracks/>
-    <circle class="here" r={spot_radius + 15.0} transform={translation_to(game.attempt.here())}/>
-    for spot in Spot.all {
-      <Place spot={spot} is_disturbed={mystery.visits(game.case.mystery.real_walk, spot) > 0}/>
+    <Scenery/>
+    if game.outcome == :unfinished {
+      <circle class="here" r={spot_radius + 15.0} transform={translation_to(game.attempt.here())}/>
     }
+    <Places/>
+    if game.rebuttal is some(rebuttal) { <Spotlight rebuttal={rebuttal}/> }
   </svg>
 }
 
@@ -25,18 +29,27 @@ fn translation_to(spot: Spot) -> Text { "translate({coordinates(position(spot))}
 
 // The stretches are in the order that they were walked, so each is painted over the earlier ones.
 view Tracks() {
+  // A rejected tracing is marked only as far as the clues allow.
+  live marked = game.attempt.route[..(game.objection?.at else game.attempt.route.size)].list()
+
   <g class="tracks">
     for index, stretch in game.case.mystery.evidence.stretches key index {
       curve = game.case.curves[index]
-      is_traced = clues.has_walked(game.attempt.route, index)
+      is_traced = clues.has_walked(@marked, index)
 
       // The latest stretch stays bright, since its prints say what the paws carry.
-      is_latest = game.attempt.route.last()?.stretch == index
+      is_latest = @marked.last()?.stretch == index
       <Track stretch={stretch} curve={curve} is_faded={is_traced and not is_latest}>
         if is_traced { <Yarn curve={curve}/> }
       </Track>
     }
   </g>
+}
+
+view Places() {
+  for spot in Spot.all {
+    <Place spot={spot} is_disturbed={mystery.visits(game.case.mystery.real_walk, spot) > 0}/>
+  }
 }
 
 view Place(spot: Spot, is_disturbed: Bool) {
@@ -48,4 +61,36 @@ view Place(spot: Spot, is_disturbed: Bool) {
       <text y="41">{spot.label}</text>
     }
   </g>
+}
+
+// Darkens all of the board but the tracks that a clue is about, and rings the clue itself.
+view Spotlight(rebuttal: Rebuttal) {
+  live focus = rebuttal.focus
+
+  <mask id="spotlight">
+    <rect width={width} height={height} fill="white"/>
+    for stretch in rebuttal.stretches {
+      curve = game.case.curves.get(stretch) else continue
+      <path class="lit" d={path_of(curve)}/>
+      for side, end in [curve.pose_at(0.0).point, curve.pose_at(curve.length).point] key side {
+        <circle cx={end.x} cy={end.y} r={spot_radius + 12.0} fill="black"/>
+      }
+    }
+    <circle cx={@focus.x} cy={@focus.y} r="72" fill="black"/>
+  </mask>
+  <rect class="shade" width={width} height={height} mask="url(#spotlight)"/>
+  <circle class="clue" cx={@focus.x} cy={@focus.y} r="72"/>
+}
+
+// The clue itself, magnified, with no yarn in the way.
+pub view CloseUp(focus: Point) {
+  <svg class="close-up" viewBox="{focus.x - 105.0} {focus.y - 80.0} 210 160" aria-hidden="true">
+    <Ground/>
+    for index, stretch in game.case.mystery.evidence.stretches key index {
+      <Track stretch={stretch} curve={game.case.curves[index]}></Track>
+    }
+    <Scenery/>
+    <Places/>
+    <circle class="clue" cx={focus.x} cy={focus.y} r="72"/>
+  </svg>
 }

@@ -1,6 +1,8 @@
 // The case that's open, and all that a player can do to it.
 import ./attempt { Attempt }
 import ./cases
+import ./clues { Objection }
+import ./rebuttal { rebut }
 import ./spots { Spot }
 
 pub var case = cases.generate(:puppy, 1)
@@ -8,6 +10,8 @@ pub var attempt = Attempt(@case.mystery)
 
 pub live outcome = @attempt.outcome()
 pub live is_solved = @outcome is :solved(_)
+pub live objection: Objection? = if @outcome is :rejected(objection) { objection } else { none }
+pub live rebuttal = @objection.map(it => rebut(@case, @attempt.route, it))
 
 // The stretches are numbered in the order that they were walked, so they mustn't be offered in it.
 pub live choices = @attempt.open_steps().sorted_by(step => step.to.label)
@@ -20,4 +24,10 @@ pub fn rewind(count: Size) { @attempt.rewind(count) }
 
 pub fn undo() {
   if not @is_solved and @attempt.route.size > 0 { rewind(@attempt.route.size - 1) }
+}
+
+// Goes back to just before the step that a clue contradicts, or out of the basket if there's none.
+pub fn retreat() {
+  at = @objection?.at else return
+  rewind(min(at, @attempt.route.size - 1))
 }

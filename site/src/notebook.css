@@ -23,3 +23,5 @@ p { margin: 0; }
 
 .tools { display: flex; gap: 0.4rem; }
 .tools button { flex: auto; padding-inline: 0.5rem; }
+
+.kicker { color: var(--primary-text); font-size: 0.85rem; font-weight: 600; }

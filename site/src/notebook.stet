@@ -1,5 +1,6 @@
 // The panel beside the board, which says how things stand and what can be done next.
 import icons { Icon }
+import ./board { CloseUp }
 import ./clues { Step }
 import ./game
 import ./tracks { Swatch }
@@ -11,7 +12,7 @@ pub view Notebook() {
     <div class="entry" tabindex="-1">
       match game.outcome {
         :unfinished => <Turning/>
-        :rejected(_) => <h3>"That isn't how it went"</h3>
+        :rejected(_) => <Rejection/>
         :solved(_) => <h3>"Case closed"</h3>
       }
     </div>
@@ -70,6 +71,21 @@ view Choice(step: Step) {
       </small>
     </span>
   </button>
+}
+
+view Rejection() {
+  rebuttal = game.rebuttal else return
+  at = game.objection?.at else return
+
+  <div role="alert">
+    if at < game.attempt.route.size {
+      <p class="kicker">"The first problem is at step {at + 1}"</p>
+    }
+    <h3>{rebuttal.title}</h3>
+    <p>{rebuttal.detail}</p>
+  </div>
+  <CloseUp focus={rebuttal.focus}/>
+  <button class="primary" on.click={game.retreat()}>"Go back and try again"</button>
 }
 
 view Tools() {

@@ -31,7 +31,7 @@ pub view GroundPatterns() {
   </pattern>
 }
 
-view Ground() {
+pub view Ground() {
   <rect width={width} height={height} fill="url(#lawn)"/>
   <rect x="18" y="18" width="632" height="684" fill="url(#planks)"/>
   <rect x="18" y="18" width="428" height="278" fill="url(#kitchen-tiles)"/>
@@ -39,9 +39,9 @@ view Ground() {
   <rect x="644" y="130" width="12" height="496" fill="#c4b79f"/>
 }
 
+// All that stands on the ground. It's drawn after the tracks, which would paint over its edges.
 pub view Scenery() {
-  <g aria-hidden="true">
-    <Ground/>
+  <g>
     <Counter/>
     <Garden/>
     for index, wall in floor_plan.walls key index {

@@ -21,8 +21,7 @@
 .faint { --speck: var(--stain); --smear: 0.12; }
 
 .band { fill: none; stroke-linejoin: round; }
-.shadow { stroke: #2c1a0a; opacity: 0.11; }
-.edge { stroke: #4a3524; opacity: 0.75; }
+.edge { stroke: #4a3524; opacity: 0.85; }
 .smear { stroke: var(--tint); opacity: var(--smear); }
 
 .faded { opacity: 0.35; }

@@ -57,6 +57,7 @@ fn placements(curve: Curve, reach: F64) -> List<Text> {
 }
 
 // A track paints the floor again before its prints, and so hides the tracks that it treads on.
+// It paints a little wider than itself, which leaves a gap in them that's easy to see.
 // Only the first `reach` of it is drawn. Its children lie on it, and so under any later track.
 pub view Track(
   stretch: Stretch,
@@ -69,7 +70,7 @@ pub view Track(
 
   <Stained prints={stretch.prints}>
     <g class="band" stroke-dasharray={dashes_to(reach, curve)}>
-      <path class="shadow" d={@path} stroke-width={track_width + 9.0}/>
+      <path d={@path} stroke="url(#ground)" stroke-width={track_width + 8.0}/>
       <path class="edge" d={@path} stroke-width={track_width + 1.0}/>
       <path d={@path} stroke="url(#ground)" stroke-width={track_width - 2.0}/>
       <path class="smear" d={@path} stroke-width={track_width - 2.0}/>

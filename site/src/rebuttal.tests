@@ -1,0 +1,57 @@
+import test_tabs { BrowserTab, css, open_tab, role }
+import ./playing { choose, heading, traced }
+
+with test_tabs
+
+fn ringed(tab: BrowserTab) -> Point {
+  x = tab.attribute(css(".board .clue"), "cx")?.to_float() else panic("nothing is ringed")
+  y = tab.attribute(css(".board .clue"), "cy")?.to_float() else panic("nothing is ringed")
+  Point(x, y)
+}
+
+test "a track taken too soon is shown the crossing that it lies on top of" {
+  tab = open_tab("/")
+  choose(tab, ["teddy", "paint", "mud", "cat"])
+  expect tab.count(role(:alert)) == 0
+  choose(tab, ["basket"])
+  expect heading(tab) == "That track came later"
+  expect tab.texts(css("[role=alert] p")) == [
+    "The first problem is at step 4",
+    "You went from the mud to the cat too soon. Those prints lie on top of the track between the "
+      + "teddy and the tulips, which you hadn't traced yet.",
+  ]
+  expect ringed(tab).distance_to(Point(680.0, 205.0)) < 20.0
+  expect tab.count(css(".board .yarn")) == 3
+
+  tab.click("Go back and try again")
+  expect heading(tab) == "At the mud" and traced(tab) == 3 and tab.count(css(".clue")) == 0
+}
+
+test "the wrong stain is shown at the spot where the prints change, before any later mistake" {
+  tab = open_tab("/")
+  choose(tab, ["teddy", "bath", "cake", "flour", "mud", "cat", "basket"])
+  expect tab.texts(css("[role=alert] p")) == [
+    "The first problem is at step 2",
+    "You went from the teddy to the bath along faint mud prints. The paws arrived clean, so they "
+      + "should be clean.",
+  ]
+  expect ringed(tab) == position(:teddy)
+}
+
+test "a track taken backward is shown its toes" {
+  tab = open_tab("/")
+  choose(tab, ["teddy", "tulips", "mud", "cat", "basket"])
+  expect heading(tab) == "The toes point the other way"
+  expect tab.is_visible(
+    "You went from the teddy to the tulips, but these prints lead from the tulips to the teddy."
+  )
+  expect ringed(tab).distance_to(Point(550.0, 445.0)) < 20.0
+}
+
+test "a missed track is named, and lit" {
+  case = cases.generate(:puppy, 1)
+  shown = rebut(case, case.mystery.real_walk[..2], Objection { at: 2, clue: :left_over(6) })
+  expect shown.detail
+    == "You reached the basket without tracing the track between the cake and the bath."
+  expect shown.stretches == [6]
+}
