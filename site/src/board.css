@@ -17,3 +17,9 @@
 .shade { fill: #21140a; opacity: 0.55; transition: opacity 0.4s; @starting-style { opacity: 0; } }
 .clue { fill: none; stroke: #ffd83d; stroke-width: 5; }
 .close-up { height: auto; border-radius: 0.7rem; background: #9dbf72; }
+
+.board { user-select: none; -webkit-user-select: none; }
+.open { cursor: crosshair; touch-action: pinch-zoom; }
+
+.flag { fill: var(--yarn); }
+.flag text { fill: #fff; font-size: 16px; font-weight: 700; text-anchor: middle; }

@@ -5,6 +5,7 @@ import ./floor_plan { height, position, spot_radius, width }
 import ./game
 import ./geometry { Point }
 import ./mystery
+import ./pen
 import ./props { Prop }
 import ./rebuttal { Rebuttal }
 import ./scenery { Ground, GroundPatterns, Scenery }
@@ -12,7 +13,17 @@ import ./spots { Spot }
 import ./tracks { PrintShapes, Track, Yarn, coordinates, path_of }
 
 pub view Board() {
-  <svg class="board" viewBox="0 0 {width} {height}" role="img" aria-label="The house and the yard">
+  <svg
+    class="board"
+    class.open={game.outcome == :unfinished}
+    viewBox="0 0 {width} {height}"
+    role="img"
+    aria-label="The house and the yard"
+    on.pointerdown={if event.button == 0 { pen.put_down(event.id, point_of(event)) }}
+    on.pointermove={pen.move(event.id, point_of(event))}
+    on.pointerup={pen.lift(event.id)}
+    on.pointercancel={pen.drop()}
+  >
     <defs><GroundPatterns/><PrintShapes/></defs>
     <Ground/>
     <Tracks/>
@@ -21,9 +32,17 @@ pub view Board() {
       <circle class="here" r={spot_radius + 15.0} transform={translation_to(game.attempt.here())}/>
     }
     <Places/>
+    if game.attempt.route.is_empty() and pen.lead is none {
+      <Flag spot={spots.start} words="Start here"/>
+    } else if pen.point_out_the_end.running {
+      <Flag spot={game.attempt.here()} words="Go on from here"/>
+    }
     if game.rebuttal is some(rebuttal) { <Spotlight rebuttal={rebuttal}/> }
   </svg>
 }
+
+// An event gives pixels on the screen, and the board may be drawn at any size.
+fn point_of(event: PointerEvent) -> Point { Point(event.x, event.y) * (width / event.width) }
 
 fn translation_to(spot: Spot) -> Text { "translate({coordinates(position(spot))})" }
 
@@ -40,7 +59,11 @@ view Tracks() {
       // The latest stretch stays bright, since its prints say what the paws carry.
       is_latest = @marked.last()?.stretch == index
       <Track stretch={stretch} curve={curve} is_faded={is_traced and not is_latest}>
-        if is_traced { <Yarn curve={curve}/> }
+        if is_traced {
+          <Yarn curve={curve}/>
+        } else if pen.lead is some(lead) and lead.step.stretch == index {
+          <g class="lead"><Yarn curve={game.case.curve_of(lead.step)} reach={lead.reach}/></g>
+        }
       </Track>
     }
   </g>
@@ -60,6 +83,16 @@ view Place(spot: Spot, is_disturbed: Bool) {
     } else {
       <text y="41">{spot.label}</text>
     }
+  </g>
+}
+
+view Flag(spot: Spot, words: Str) {
+  half_width = 14 + 4 * words.size
+
+  <g class="flag" transform={translation_to(spot)}>
+    <path d="M-9-54l9 11l9-11"/>
+    <rect x={-half_width} y="-80" width={2 * half_width} height="28" rx="14"/>
+    <text y="-60">{words}</text>
   </g>
 }
 

@@ -13,7 +13,7 @@ pub fn heading(tab: BrowserTab) -> Text { tab.texts(css(".notebook h3")).join(" 
 
 // How many stretches are traced, once the notebook and the yarn have been seen to agree.
 pub fn traced(tab: BrowserTab) -> Int {
-  count = tab.count(css(".board .tracks .yarn"))
+  count = tab.count(css(".board .prints > .yarn"))
   expect tab.texts(css(".progress span"))[0].starts_with("{count} of ")
   count
 }

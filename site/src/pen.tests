@@ -1,0 +1,110 @@
+import test_tabs { BrowserTab, css, open_blank_tab, open_tab, wait }
+import ./cases
+import ./floor_plan { position }
+import ./playing { heading, traced }
+import ./spots { Spot }
+
+with test_tabs
+
+const board = css(".board")
+
+fn point_at(tab: BrowserTab, point: Point) { tab.point_at(board, point.x, point.y) }
+
+fn tap(tab: BrowserTab, point: Point) {
+  point_at(tab, point)
+  tab.pointer_down()
+  tab.pointer_up()
+}
+
+fn press_and_drag(tab: BrowserTab, places: [Spot]) {
+  point_at(tab, position(places[0]))
+  tab.pointer_down()
+  for spot in places[1..] { point_at(tab, position(spot)) }
+}
+
+// A point on one of the first case's tracks, by its share of the way along.
+fn along(stretch: Int, share: F64) -> Point {
+  curve = cases.generate(:puppy, 1).curves[stretch]
+  curve.pose_at(curve.length * share).point
+}
+
+test "one stroke along the prints solves a case" {
+  set_time_limit(120s)
+  tab = open_tab("/")
+  press_and_drag(tab, [:doormat])
+  for curve in cases.generate(:puppy, 1).curves {
+    for share in [0.3, 0.7, 1.0] { point_at(tab, curve.pose_at(curve.length * share).point) }
+  }
+
+  point_at(tab, position(:cat))
+  tab.pointer_up()
+  expect tab.is_visible("11 of 11 stretches traced")
+}
+
+test "dragging back unwinds the yarn, and a spot with no track from here is passed over" {
+  tab = open_tab("/")
+  press_and_drag(tab, [:doormat, :teddy, :paint, :gnome, :mud])
+  expect heading(tab) == "At the mud"
+  point_at(tab, position(:paint))
+  tab.pointer_up()
+  point_at(tab, position(:mud))
+  expect heading(tab) == "At the paint" and traced(tab) == 2
+}
+
+test "letting go finishes a track only past its middle" {
+  tab = open_tab("/")
+  press_and_drag(tab, [:doormat])
+  point_at(tab, along(0, 0.4))
+  expect tab.count(css(".lead")) == 1
+  tab.pointer_up()
+  expect traced(tab) == 0 and tab.count(css(".lead")) == 0
+
+  press_and_drag(tab, [:doormat])
+  point_at(tab, along(0, 0.6))
+  tab.pointer_up()
+  expect heading(tab) == "At the teddy"
+}
+
+test "a tap on a track or its far end traces it, and a tap anywhere else says where to go on" {
+  tab = open_tab("/")
+  tap(tab, along(0, 0.2))
+  tap(tab, position(:paint))
+  expect heading(tab) == "At the paint" and tab.count(css(".flag")) == 0
+  tap(tab, along(7, 0.5))
+  expect traced(tab) == 2 and tab.texts(css(".flag")) == ["Go on from here"]
+  wait(3s)
+  expect tab.count(css(".flag")) == 0
+}
+
+test "a rejection stays until the yarn is picked up where it stops" {
+  tab = open_tab("/")
+  press_and_drag(tab, [:doormat, :teddy, :paint, :mud, :cat, :basket, :cat])
+  tab.pointer_up()
+  tap(tab, position(:cat))
+  expect heading(tab) == "That track came later"
+  press_and_drag(tab, [:mud, :tulips])
+  expect heading(tab) == "At the tulips" and traced(tab) == 4
+}
+
+test "an interrupted touch keeps its whole stretches, and drops the one in hand" {
+  tab = open_blank_tab()
+  tab.add_touch_screen()
+  tab.visit("/")
+  (start, partway) = (position(:teddy), along(1, 0.7))
+  tab.finger_down(board, start.x, start.y)
+  tab.finger_move(board, partway.x, partway.y)
+  expect tab.count(css(".lead")) == 1
+  tab.cancel_touch()
+  expect traced(tab) == 1 and tab.count(css(".lead")) == 0
+}
+
+test "a second finger doesn't draw" {
+  tab = open_blank_tab()
+  tab.add_touch_screen()
+  tab.visit("/")
+  (start, next) = (position(:doormat), position(:teddy))
+  tab.finger_down(board, start.x, start.y)
+  tab.finger_down(board, next.x, next.y, finger: 2)
+  tab.finger_up(finger: 2)
+  expect traced(tab) == 0
+}

@@ -1,0 +1,44 @@
+// Works out what a pointer on the board is asking for.
+import ./attempt { Attempt }
+import ./cases { Case }
+import ./clues { Step }
+import ./floor_plan { position, spot_radius, track_width }
+import ./geometry { Point }
+import ./spots { Spot }
+
+// Both are a little more than is drawn, since a finger isn't exact.
+const spot_reach = spot_radius + 8.0
+const track_reach = track_width
+
+// A step that has been begun: the pointer is `reach` along its track, which is `length` long.
+pub data Lead { step: Step, reach: F64, length: F64 }
+
+pub type Aim =
+  | here          // The spot that the tracing has reached.
+  | onward(Spot)  // A spot at the far end of an untraced track from here.
+  | back          // The spot that the tracing came from.
+  | along(Lead)
+  | elsewhere(Spot)
+  | nothing
+
+pub fn aim_at(case: Case, attempt: Attempt, point: Point) -> Aim {
+  spot = spot_at(point) else {
+    return if lead_at(case, attempt, point) is some(lead) { :along(lead) } else { :nothing }
+  }
+
+  if spot == attempt.here() { return :here }
+  if attempt.open_steps().any(step => step.to == spot) { return :onward(spot) }
+  if attempt.route.last()?.from == spot { :back } else { :elsewhere(spot) }
+}
+
+pub fn spot_at(point: Point) -> Spot? {
+  Spot.all.first_where(spot => position(spot).distance_to(point) <= spot_reach)
+}
+
+fn lead_at(case: Case, attempt: Attempt, point: Point) -> Lead? {
+  near =
+    attempt.open_steps().filter(step => case.curves[step.stretch].passes_within(point, track_reach))
+  step = try near.min_by(step => case.curves[step.stretch].distance_to(point))
+  curve = case.curve_of(step)
+  Lead { step, reach: curve.distance_along(point), length: curve.length }
+}
