@@ -23,3 +23,10 @@ hgroup p { margin: 0; }
 main { display: grid; grid-template-columns: minmax(0, 1fr) var(--notebook-width); gap: 1rem; }
 
 .frame { align-self: start; overflow: hidden; border-radius: 1rem; box-shadow: 0 2px 10px #2c1a0a30; }
+
+/* Each dog's coat. */
+.biscuit { --coat: #e0a458; --ears: #9c5f28; --muzzle: #fdf0d8; }
+.pepper { --coat: #a9adb3; --ears: #3d4047; --muzzle: #f4f4f2; }
+.waffles { --coat: #f6e7c8; --ears: #d59a52; --muzzle: #fff; }
+.juniper { --coat: #c9703a; --ears: #7b3a18; --muzzle: #fdf0d8; }
+.mabel { --coat: #fbfaf6; --ears: #35302e; --muzzle: #e9e2d6; }

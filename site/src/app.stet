@@ -1,8 +1,9 @@
 import ./board { Board }
+import ./game
 import ./notebook { Notebook }
 
 view Page() {
-  <div class="page">
+  <div class="page {game.case.dog.name}">
     <header>
       <hgroup>
         <h1>"Where the Dog Went"</h1>

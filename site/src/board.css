@@ -1,4 +1,4 @@
-.board, .close-up { display: block; width: 100%; --coat: #e0a458; --ears: #9c5f28; --muzzle: #fdf0d8; }
+.board, .close-up { display: block; width: 100%; }
 
 .spot text {
   font-size: 15px;

@@ -1,6 +1,6 @@
 // The picture that the game is played on.
-import ./clues
-import ./dog { SleepingDog }
+import ./clues { Step }
+import ./dog { RunningDog, SleepingDog }
 import ./floor_plan { height, position, spot_radius, width }
 import ./game
 import ./geometry { Point }
@@ -8,8 +8,10 @@ import ./mystery
 import ./pen
 import ./props { Prop }
 import ./rebuttal { Rebuttal }
+import ./replay
 import ./scenery { Ground, GroundPatterns, Scenery }
 import ./spots { Spot }
+import ./timeline { Frame }
 import ./tracks { PrintShapes, Track, Yarn, coordinates, path_of }
 
 pub view Board() {
@@ -26,12 +28,13 @@ pub view Board() {
   >
     <defs><GroundPatterns/><PrintShapes/></defs>
     <Ground/>
-    <Tracks/>
+    if replay.frame is some(frame) { <TracksSoFar frame={frame}/> } else { <Tracks/> }
     <Scenery/>
     if game.outcome == :unfinished {
       <circle class="here" r={spot_radius + 15.0} transform={translation_to(game.attempt.here())}/>
     }
     <Places/>
+    if replay.frame is some(frame) { <Runner frame={frame}/> }
     if game.attempt.route.is_empty() and pen.lead is none {
       <Flag spot={spots.start} words="Start here"/>
     } else if pen.point_out_the_end.running {
@@ -58,8 +61,12 @@ view Tracks() {
 
       // The latest stretch stays bright, since its prints say what the paws carry.
       is_latest = @marked.last()?.stretch == index
-      <Track stretch={stretch} curve={curve} is_faded={is_traced and not is_latest}>
-        if is_traced {
+      <Track
+        stretch={stretch}
+        curve={curve}
+        is_faded={is_traced and not is_latest and not game.is_solved}
+      >
+        if is_traced and not game.is_solved {
           <Yarn curve={curve}/>
         } else if pen.lead is some(lead) and lead.step.stretch == index {
           <g class="lead"><Yarn curve={game.case.curve_of(lead.step)} reach={lead.reach}/></g>
@@ -69,17 +76,55 @@ view Tracks() {
   </g>
 }
 
+// A replay lays the tracks down again, in the order that the player traced them.
+view TracksSoFar(frame: Frame) {
+  <g class="tracks">
+    for at, step in game.attempt.route if at <= frame.at key at {
+      <LaidTrack step={step} reach={if at < frame.at { F64.infinity() } else { frame.reach }}/>
+    }
+  </g>
+}
+
+view LaidTrack(step: Step, reach: F64) {
+  live curve = game.case.curve_of(step)
+
+  <Track
+    stretch={game.case.mystery.evidence.stretches[step.stretch]}
+    curve={@curve}
+    reach={reach}
+  ></Track>
+}
+
+view Runner(frame: Frame) {
+  step = game.attempt.route.get(frame.at) else return
+  pose = game.case.curve_of(step).pose_at(frame.reach)
+
+  <g
+    class="runner"
+    transform="translate({coordinates(pose.point)}) rotate({pose.heading.degrees().to_fixed(0)})"
+  >
+    <RunningDog is_running={frame.is_running}/>
+  </g>
+}
+
 view Places() {
+  // In a replay, each thing stays as it was until the dog gets there.
+  live walked = if replay.is_playing {
+    game.attempt.route[..replay.arrivals].list()
+  } else {
+    game.case.mystery.real_walk
+  }
+
   for spot in Spot.all {
-    <Place spot={spot} is_disturbed={mystery.visits(game.case.mystery.real_walk, spot) > 0}/>
+    <Place spot={spot} is_disturbed={mystery.visits(@walked, spot) > 0}/>
   }
 }
 
 view Place(spot: Spot, is_disturbed: Bool) {
-  <g class="spot" transform={translation_to(spot)}>
+  <g class="spot {spot.name}" transform={translation_to(spot)}>
     <Prop spot={spot} is_disturbed={is_disturbed}/>
     if spot == :basket {
-      <SleepingDog is_found_out={game.is_solved}/>
+      if not replay.is_playing { <SleepingDog is_found_out={game.is_solved}/> }
     } else {
       <text y="41">{spot.label}</text>
     }

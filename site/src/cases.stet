@@ -12,10 +12,18 @@ const patience = 1000
 
 pub type Number = Int where 1 <= it <= 999_999
 
+pub table Dog | label: Str {
+  biscuit     | "Biscuit"
+  pepper      | "Pepper"
+  waffles     | "Waffles"
+  juniper     | "Juniper"
+  mabel       | "Mabel"
+}
+
 pub data Crossing { top: Int, under: Int, point: Point }
 
 // There's a curve for each of the mystery's stretches, and a crossing for each of its overlaps.
-pub data Case { mystery: Mystery, curves: List<Curve>, crossings: List<Crossing> }
+pub data Case { dog: Dog, mystery: Mystery, curves: List<Curve>, crossings: List<Crossing> }
 
 // A step's curve, running the way that the step does.
 pub fn Case.curve_of(self, step: Step) -> Curve {
@@ -24,13 +32,14 @@ pub fn Case.curve_of(self, step: Step) -> Curve {
 }
 
 pub fn generate(level: Level, number: Number) -> Case {
+  dog = Dog.all[(number - 1 + Int(level)) % Dog.all.size]
   var rng = random.stream(number, Int(level)), wanderer = Wanderer()
   var best: Case? = none, least_misfit = Int.max_value(), tries = 0
   loop {
     if (least_misfit == 0 or tries >= patience) and best is some(found) { return found }
     tries += 1
     legs = wanderer.wander(edit rng, level.stretches) else continue
-    found = case_of(legs, pick_scuffs(edit rng, level)) else continue
+    found = case_of(dog, legs, pick_scuffs(edit rng, level)) else continue
     misfit = level.misfit(found.mystery)
     if misfit < least_misfit {
       least_misfit = misfit
@@ -44,7 +53,7 @@ fn pick_scuffs(edit rng: Rng, level: Level) -> List<Int> {
   rng.sample(List.filled_by(level.stretches - 2, index => index + 1), level.scuffs)
 }
 
-fn case_of(legs: [Leg], scuffs: [Int]) -> Case? {
+fn case_of(dog: Dog, legs: [Leg], scuffs: [Int]) -> Case? {
   var walk = Walk(), crossings = List<Crossing>()
   for top, leg in legs {
     // allow(slow-guard): A leg treads on only a few others.
@@ -52,5 +61,5 @@ fn case_of(legs: [Leg], scuffs: [Int]) -> Case? {
     crossings.append(leg.treads.map(it => Crossing { top, under: it.under, point: it.point }))
   }
 
-  Case { mystery: try Mystery.of(walk), curves: legs.map(leg => leg.lane.curve), crossings }
+  Case { dog, mystery: try Mystery.of(walk), curves: legs.map(leg => leg.lane.curve), crossings }
 }

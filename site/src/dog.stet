@@ -33,3 +33,23 @@ pub view SleepingDog(is_found_out: Bool) {
     }
   </g>
 }
+
+// Seen from above, facing right.
+pub view RunningDog(is_running: Bool) {
+  <g class="awake" class.running={is_running}>
+    <ellipse cx="-2" cy="3" rx="36" ry="18" fill="#2c1a0a30"/>
+    <path class="legs left" d="M10-10l5-8M-16 10l5 8"/>
+    <path class="legs right" d="M10 10l5 8M-16-10l5-8"/>
+    <g transform="translate(-26 0)">
+      <path class="tail wagging" d="M0 0q-10-4-19 1" stroke="var(--ears)"/>
+    </g>
+    <ellipse class="outlined" cx="-4" rx="26" ry="14" fill="var(--coat)"/>
+    <ellipse cx="-11" cy="-3" rx="10" ry="7.5" fill="var(--ears)"/>
+    <path d="M12-10q-4 10 0 20" fill="none" stroke="#d92d20" stroke-width="4"/>
+    <ellipse class="outlined" cx="35" rx="10" ry="7" fill="var(--muzzle)"/>
+    <circle class="outlined" cx="24" r="12.5" fill="var(--coat)"/>
+    <path d="M26-10q-4-12-17-8q2 10 17 8M26 10q-4 12-17 8q2-10 17-8" fill="var(--ears)"/>
+    <path d="M30-5h.1M30 5h.1" stroke="#2c1f18" stroke-width="4" stroke-linecap="round"/>
+    <circle cx="44" r="3.5" fill="#2c1f18"/>
+  </g>
+}

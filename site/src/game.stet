@@ -3,6 +3,7 @@ import ./attempt { Attempt }
 import ./cases
 import ./clues { Objection }
 import ./rebuttal { rebut }
+import ./replay
 import ./spots { Spot }
 
 pub var case = cases.generate(:puppy, 1)
@@ -17,10 +18,14 @@ pub live rebuttal = @objection.map(it => rebut(@case, @attempt.route, it))
 pub live choices = @attempt.open_steps().sorted_by(step => step.to.label)
 
 pub fn go(to: Spot) {
-  if @outcome == :unfinished { _ = @attempt.go(to) }
+  if @outcome != :unfinished or not @attempt.go(to) { return }
+  if @is_solved and not Window.matches_media("(prefers-reduced-motion: reduce)") { replay.play() }
 }
 
-pub fn rewind(count: Size) { @attempt.rewind(count) }
+pub fn rewind(count: Size) {
+  replay.stop()
+  @attempt.rewind(count)
+}
 
 pub fn undo() {
   if not @is_solved and @attempt.route.size > 0 { rewind(@attempt.route.size - 1) }

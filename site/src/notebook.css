@@ -12,8 +12,8 @@
 progress { width: 100%; }
 
 .entry { display: flex; flex: 1; flex-direction: column; gap: 0.8rem; min-height: 0; outline: none; }
-h3 { margin: 0 0 0.4rem; font-size: 1.3rem; }
-p { margin: 0; }
+.entry :global(h3) { margin: 0 0 0.4rem; font-size: 1.3rem; }
+.entry :global(p) { margin-bottom: 0; }
 .arrival { display: flex; align-items: center; gap: 0.7rem; }
 
 .choices { display: grid; gap: 0.4rem; margin: 0; padding: 0; list-style: none; }
@@ -24,4 +24,4 @@ p { margin: 0; }
 .tools { display: flex; gap: 0.4rem; }
 .tools button { flex: auto; padding-inline: 0.5rem; }
 
-.kicker { color: var(--primary-text); font-size: 0.85rem; font-weight: 600; }
+.entry :global(.kicker) { margin: 0; color: var(--primary-text); font-size: 0.85rem; font-weight: 600; }

@@ -2,6 +2,7 @@
 import icons { Icon }
 import ./board { CloseUp }
 import ./clues { Step }
+import ./ending { Ending }
 import ./game
 import ./tracks { Swatch }
 import ./words
@@ -13,7 +14,7 @@ pub view Notebook() {
       match game.outcome {
         :unfinished => <Turning/>
         :rejected(_) => <Rejection/>
-        :solved(_) => <h3>"Case closed"</h3>
+        :solved(verdict) => <Ending verdict={verdict}/>
       }
     </div>
     <Tools/>

@@ -1,0 +1,72 @@
+import test_tabs { BrowserTab, becomes_true, css, open_blank_tab, open_tab, wait }
+import ./playing { choose, heading, solution, traced }
+
+with test_tabs
+
+fn solved() -> BrowserTab {
+  tab = open_tab("/")
+  tab.set_frame_rate(5)
+  choose(tab, solution)
+  tab
+}
+
+fn has_cake_fallen(tab: BrowserTab) -> Bool { tab.count(css(".board .spot.cake .tipped")) == 1 }
+
+test "the replay lays the tracks again, and the cake stands until the dog gets there" {
+  set_time_limit(120s)
+  tab = solved()
+  expect heading(tab) == "What Biscuit did" and tab.count(css(".diary li")) == 0
+  expect tab.count(css(".board .tracks > *")) == 1 and tab.count(css(".sleeper")) == 0
+
+  expect becomes_true(20s, () => tab.count(css(".diary li")) == 6)
+  expect tab.count(css(".board .tracks > *")) == 6 and not has_cake_fallen(tab)
+  expect becomes_true(5s, () => tab.count(css(".diary li")) == 7)
+  expect has_cake_fallen(tab)
+
+  // The dog has stopped just below the cake, on its way up from the bath.
+  place = tab.attribute(css(".runner"), "transform") else ""
+  (x, some(rest)) = place.replace("translate(", "").cut(' ') else panic("the dog is nowhere")
+  expect 118.0 < (x.to_float() else 0.0) < 160.0
+    and 170.0 < (rest.cut(')').0.to_float() else 0.0) < 200.0
+
+  expect becomes_true(20s, () => heading(tab) == "The cake fell after the bath")
+  expect tab.count(css(".sleeper")) == 1 and tab.count(css(".runner")) == 0
+}
+
+test "the verdict and the diary tell the traced route" {
+  tab = solved()
+  tab.click("Skip to the verdict")
+  expect tab.is_visible("Biscuit bathed at 3:10, so as to look smart for the cake at 3:32.")
+  expect tab.texts(css(".diary li")) == [
+    "1:21 Wrestled the teddy, and won.",
+    "1:43 Tipped over the paint.",
+    "2:05 Rolled in the mud.",
+    "2:27 Sat on the tulips.",
+    "2:49 Gave the teddy a rematch.",
+    "3:10 Jumped in the bath.",
+    "3:32 The cake fell.",
+    "3:54 Burst the flour.",
+    "4:16 Went back for more mud.",
+    "4:38 Woke the cat.",
+    "5:00 Fell asleep, blameless.",
+  ]
+  tab.click("Replay")
+  expect heading(tab) == "What Biscuit did" and tab.count(css(".diary li")) == 0
+}
+
+test "starting over in the middle of a replay ends it" {
+  tab = solved()
+  wait(5s)
+  tab.click("Start over")
+  choose(tab, ["teddy"])
+  wait(1s)
+  expect traced(tab) == 1 and tab.count(css(".runner")) == 0 and has_cake_fallen(tab)
+}
+
+test "someone who asks for less motion goes straight to the verdict" {
+  tab = open_blank_tab()
+  tab.set_reduced_motion(true)
+  tab.visit("/")
+  choose(tab, solution)
+  expect heading(tab) == "The cake fell after the bath"
+}
