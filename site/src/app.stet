@@ -1,6 +1,7 @@
 import ./board { Board }
 import ./game
 import ./notebook { Notebook }
+import ./picker { Picker }
 
 view Page() {
   <div class="page {game.case.dog.name}">
@@ -9,6 +10,7 @@ view Page() {
         <h1>"Where the Dog Went"</h1>
         <p>"Did the cake fall before the bath, or after?"</p>
       </hgroup>
+      <Picker/>
     </header>
     <main>
       <div class="frame"><Board/></div>

@@ -31,6 +31,9 @@ pub view Ending(verdict: Verdict) {
       </button>
     } else {
       <button on.click={replay.play()}><Icon name={icons.play}/>"Replay"</button>
+      <button class="primary" disabled={game.id.plus(1) is none} on.click={game.turn_page(1)}>
+        "Next case"<Icon name={icons.arrow_right}/>
+      </button>
     }
   </div>
 }

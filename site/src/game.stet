@@ -1,14 +1,23 @@
 // The case that's open, and all that a player can do to it.
+import router
+import storage
 import ./attempt { Attempt }
-import ./cases
+import ./casebook { CaseId, Casebook }
+import ./cases { Number }
 import ./clues { Objection }
+import ./levels { Level }
 import ./rebuttal { rebut }
 import ./replay
 import ./spots { Spot }
 
-pub var case = cases.generate(:puppy, 1)
-pub var attempt = Attempt(@case.mystery)
+live saved = storage.slot("casebook", Casebook {})
+pub live book = @saved.value
 
+pub var id = id_in_address() else @saved.value.latest
+pub var case = cases.generate(@id.level, @id.number)
+pub var attempt = resumed()
+
+pub live notes = @book.notes_on(@id)
 pub live outcome = @attempt.outcome()
 pub live is_solved = @outcome is :solved(_)
 pub live objection: Objection? = if @outcome is :rejected(objection) { objection } else { none }
@@ -17,14 +26,52 @@ pub live rebuttal = @objection.map(it => rebut(@case, @attempt.route, it))
 // The stretches are numbered in the order that they were walked, so they mustn't be offered in it.
 pub live choices = @attempt.open_steps().sorted_by(step => step.to.label)
 
+fn id_in_address() -> CaseId? {
+  level = try Level.from_name(try router.query("level"))
+  CaseId { level, number: try Number.of(try router.query("case")?.to_int()) }
+}
+
+// The address always names the open case, so it can be sent to a friend.
+task show_in_address {
+  restart on @id
+
+  router.replace("?level={@id.level.name}&case={@id.number}")
+}
+
+// The saved steps are traced again one by one, so that damaged notes can't break the rules.
+fn resumed() -> Attempt {
+  var fresh = Attempt(@case.mystery)
+  for spot in @saved.value.notes_on(@id).places {
+    if not fresh.go(spot) { break }
+  }
+
+  fresh
+}
+
+pub fn open(wanted: CaseId) {
+  replay.stop()
+  @id = wanted
+  @case = cases.generate(wanted.level, wanted.number)
+  @attempt = resumed()
+  @saved.change(it => it.latest = wanted)
+}
+
+// Opens the case that many places along, if there is one.
+pub fn turn_page(offset: i8) {
+  if @id.plus(offset) is some(next) { open(next) }
+}
+
 pub fn go(to: Spot) {
   if @outcome != :unfinished or not @attempt.go(to) { return }
-  if @is_solved and not Window.matches_media("(prefers-reduced-motion: reduce)") { replay.play() }
+  save_tracing()
+  if @objection is not none { count_slip() }
+  if @is_solved { close_case() }
 }
 
 pub fn rewind(count: Size) {
   replay.stop()
   @attempt.rewind(count)
+  save_tracing()
 }
 
 pub fn undo() {
@@ -35,4 +82,23 @@ pub fn undo() {
 pub fn retreat() {
   at = @objection?.at else return
   rewind(min(at, @attempt.route.size - 1))
+}
+
+fn save_tracing() {
+  (open_id, places) = (@id, @attempt.route.map(step => step.to))
+  @saved.change(it => {
+    it.latest = open_id
+    it.page_for(open_id).places = places
+  })
+}
+
+fn count_slip() {
+  open_id = @id
+  @saved.change(it => it.page_for(open_id).slip())
+}
+
+fn close_case() {
+  open_id = @id
+  @saved.change(it => it.page_for(open_id).solve())
+  if not Window.matches_media("(prefers-reduced-motion: reduce)") { replay.play() }
 }

@@ -8,6 +8,9 @@
   background: var(--card);
 }
 
+.title { display: flex; align-items: center; justify-content: space-between; margin-bottom: -0.7rem; }
+h2 { margin: 0; font-size: 1.2rem; }
+
 .progress { gap: 0.3rem; color: var(--muted-foreground); font-size: 0.85rem; }
 progress { width: 100%; }
 

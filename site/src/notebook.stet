@@ -4,11 +4,16 @@ import ./board { CloseUp }
 import ./clues { Step }
 import ./ending { Ending }
 import ./game
+import ./picker { Prize }
 import ./tracks { Swatch }
 import ./words
 
 pub view Notebook() {
   <section class="notebook" aria-label="Notebook">
+    <div class="title">
+      <h2>"{game.case.dog.label}'s afternoon"</h2>
+      <Prize/>
+    </div>
     <Progress/>
     <div class="entry" tabindex="-1">
       match game.outcome {

@@ -1,0 +1,55 @@
+// What's kept between visits: the work on each case, and the bones that it has earned.
+import json { Json }
+import ./cases { Number }
+import ./levels { Level }
+import ./spots { Spot }
+
+pub data CaseId { level: Level = :puppy, number: Number = 1 }
+
+// A case that hasn't been solved has no bones.
+pub type Bones = Int where 0 <= it <= 3
+
+// `places` is the tracing so far, and `slips` counts the rejections and hints.
+pub data Notes { places: List<Spot> = [], slips: u8 = 0, bones: Bones = 0 }
+
+pub data Casebook { latest: CaseId = CaseId {}, notes: Map<Text, Notes> = Map() }
+pub Casebook is Json
+
+fn CaseId.key(self) -> Text { "{@level.name}-{@number}" }
+
+// The case that many places along, if there is one.
+pub fn CaseId.plus(self, offset: i8) -> CaseId? {
+  CaseId { level: @level, number: try Number.of(@number + Int(offset)) }
+}
+
+pub table bones_for(slips: u8) -> Bones {
+  0     => 3
+  1..=2 => 2
+  else  => 1
+}
+
+pub fn Notes.slip(edit self) {
+  if @slips < u8.max_value() { @slips += 1 }
+}
+
+// Only the first solving counts, since by the second the player knows the way.
+pub fn Notes.solve(edit self) {
+  claim @bones >= 1
+  claim if old @bones > 0 { @bones == old @bones }
+
+  if @bones == 0 { @bones = bones_for(@slips) }
+}
+
+pub fn Casebook.notes_on(self, id: CaseId) -> Notes { @notes.get(id.key()) else Notes {} }
+
+pub fn Casebook.page_for(edit self, id: CaseId) -> edit Notes {
+  @notes.get_or_insert(id.key(), Notes {})
+}
+
+pub fn Casebook.bones(self) -> Int { @notes.values().sum(it => Int(it.bones)) }
+
+pub fn Casebook.first_unsolved(self, level: Level) -> CaseId {
+  var id = CaseId { level }
+  while @notes_on(id).bones > 0 { id = id.plus(1) else break }
+  id
+}

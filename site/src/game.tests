@@ -1,0 +1,83 @@
+import test_tabs { BrowserTab, css, open_blank_tab, open_tab, wait }
+import ./playing { choose, heading, solution, traced }
+
+with test_tabs
+
+fn prize(tab: BrowserTab) -> Text { tab.name_of(css(".prize")) }
+fn total(tab: BrowserTab) -> Text { tab.name_of(css(".total")) }
+
+test "a link opens its case, and a bad link opens the first" {
+  tab = open_tab("/?level=scamp&case=7")
+  expect tab.is_visible("Case 7") and tab.is_visible("0 of 16 stretches traced")
+  tab.visit("/?level=scamp&case={each("0", "1000000", "seven")}")
+  expect tab.address() == "/?level=puppy&case=1" and tab.is_disabled("Previous case")
+}
+
+test "each case keeps its own tracing, even after a reload" {
+  tab = open_tab("/")
+  choose(tab, solution[..3])
+  tab.click("Following case")
+  expect tab.address() == "/?level=puppy&case=2" and traced(tab) == 0
+  choose(tab, ["flour"])
+  tab.visit("/")
+  expect tab.is_visible("Pepper's afternoon") and heading(tab) == "At the flour"
+  tab.click("Previous case")
+  expect heading(tab) == "At the mud" and traced(tab) == 3
+}
+
+test "a rejection costs a bone, once, and a solved case pays once" {
+  set_time_limit(120s)
+  tab = open_tab("/")
+  expect prize(tab) == "3 bones to earn"
+  choose(tab, ["teddy", "paint", "mud", "cat", "basket"])
+  tab.reload()
+  tab.reload()
+  expect heading(tab) == "That track came later" and prize(tab) == "2 bones to earn"
+  tab.click("Go back and try again")
+  choose(tab, solution[3..])
+  expect prize(tab) == "2 bones earned" and total(tab) == "2 bones in all"
+  tab.click("Start over")
+  choose(tab, solution)
+  expect total(tab) == "2 bones in all"
+}
+
+test "changing level stops a replay, and opens the first case that isn't solved" {
+  set_time_limit(120s)
+  tab = open_tab("/")
+  choose(tab, solution)
+  tab.click("scamp")
+  wait(1s)
+  expect tab.address() == "/?level=scamp&case=1" and tab.count(css(".runner")) == 0
+  tab.click("puppy")
+  expect tab.is_visible("Case 2")
+  tab.click("Previous case")
+  expect heading(tab) == "The cake fell after the bath"
+  tab.click("Next case")
+  expect tab.is_visible("Case 2")
+}
+
+test "two tabs that take turns both keep their work" {
+  (one, other) = (open_tab("/?level=puppy&case=1"), open_tab("/?level=puppy&case=2"))
+  choose(one, ["teddy"])
+  choose(other, ["flour"])
+  choose(one, ["paint"])
+  one.reload()
+  other.reload()
+  expect heading(one) == "At the paint" and heading(other) == "At the flour"
+}
+
+test "a saved tracing is kept only as far as it follows the tracks" {
+  tab = open_tab("/")
+  choose(tab, solution[..3])
+  tab.store(:local, "casebook", (tab.stored(:local, "casebook") else "").replace("paint", "gnome"))
+  tab.reload()
+  expect heading(tab) == "At the teddy" and traced(tab) == 1
+}
+
+test "a case can be played when nothing can be saved" {
+  tab = open_blank_tab()
+  tab.set_storage_full(true)
+  tab.visit("/")
+  choose(tab, solution[..2])
+  expect heading(tab) == "At the paint"
+}
