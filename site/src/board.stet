@@ -4,6 +4,7 @@ import ./dog { RunningDog, SleepingDog }
 import ./floor_plan { height, position, spot_radius, width }
 import ./game
 import ./geometry { Point }
+import ./hint
 import ./mystery
 import ./pen
 import ./props { Prop }
@@ -35,7 +36,9 @@ pub view Board() {
     }
     <Places/>
     if replay.frame is some(frame) { <Runner frame={frame}/> }
-    if game.attempt.route.is_empty() and pen.lead is none {
+    if game.hint is some(given) {
+      <Flag spot={hint.spot_of(given)} words={if given is :onward(_) { "This way" } else { "Look again" }}/>
+    } else if game.attempt.route.is_empty() and pen.lead is none {
       <Flag spot={spots.start} words="Start here"/>
     } else if pen.point_out_the_end.running {
       <Flag spot={game.attempt.here()} words="Go on from here"/>

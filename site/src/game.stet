@@ -1,7 +1,7 @@
 // The case that's open, and all that a player can do to it.
 import router
 import storage
-import ./attempt { Attempt }
+import ./attempt { Attempt, Hint }
 import ./casebook { CaseId, Casebook }
 import ./cases { Number }
 import ./clues { Objection }
@@ -17,11 +17,15 @@ pub var id = id_in_address() else @saved.value.latest
 pub var case = cases.generate(@id.level, @id.number)
 pub var attempt = resumed()
 
+// A hint lasts until the tracing changes.
+pub var hint: Hint? = none
+
 pub live notes = @book.notes_on(@id)
 pub live outcome = @attempt.outcome()
 pub live is_solved = @outcome is :solved(_)
 pub live objection: Objection? = if @outcome is :rejected(objection) { objection } else { none }
 pub live rebuttal = @objection.map(it => rebut(@case, @attempt.route, it))
+pub live can_have_hint = @outcome == :unfinished and @hint is none
 
 // The stretches are numbered in the order that they were walked, so they mustn't be offered in it.
 pub live choices = @attempt.open_steps().sorted_by(step => step.to.label)
@@ -50,6 +54,7 @@ fn resumed() -> Attempt {
 
 pub fn open(wanted: CaseId) {
   replay.stop()
+  @hint = none
   @id = wanted
   @case = cases.generate(wanted.level, wanted.number)
   @attempt = resumed()
@@ -63,7 +68,7 @@ pub fn turn_page(offset: i8) {
 
 pub fn go(to: Spot) {
   if @outcome != :unfinished or not @attempt.go(to) { return }
-  save_tracing()
+  tracing_changed()
   if @objection is not none { count_slip() }
   if @is_solved { close_case() }
 }
@@ -71,7 +76,7 @@ pub fn go(to: Spot) {
 pub fn rewind(count: Size) {
   replay.stop()
   @attempt.rewind(count)
-  save_tracing()
+  tracing_changed()
 }
 
 pub fn undo() {
@@ -84,7 +89,14 @@ pub fn retreat() {
   rewind(min(at, @attempt.route.size - 1))
 }
 
-fn save_tracing() {
+pub fn ask_for_hint() {
+  if not @can_have_hint { return }
+  @hint = @attempt.hint()
+  count_slip()
+}
+
+fn tracing_changed() {
+  @hint = none
   (open_id, places) = (@id, @attempt.route.map(step => step.to))
   @saved.change(it => {
     it.latest = open_id

@@ -4,6 +4,7 @@ import ./board { CloseUp }
 import ./clues { Step }
 import ./ending { Ending }
 import ./game
+import ./hint { HintNote }
 import ./picker { Prize }
 import ./tracks { Swatch }
 import ./words
@@ -53,6 +54,7 @@ view Turning() {
   <ol class="choices">
     for step in game.choices key step.stretch { <li><Choice step={step}/></li> }
   </ol>
+  <HintNote/>
 }
 
 view Choice(step: Step) {
@@ -103,6 +105,9 @@ view Tools() {
     </button>
     <button disabled={@is_blank} on.click={game.rewind(0)}>
       <Icon name={icons.rotate_ccw}/>"Start over"
+    </button>
+    <button disabled={not game.can_have_hint} on.click={game.ask_for_hint()}>
+      <Icon name={icons.lightbulb}/>"Hint"
     </button>
   </div>
 }

@@ -1,0 +1,29 @@
+// The hint that a player has asked for.
+import ./attempt { Hint }
+import ./clues
+import ./game
+import ./spots { Spot }
+
+// The spot that a hint points at: the one to go on to, or the one to go back to.
+pub fn spot_of(hint: Hint) -> Spot {
+  match hint {
+    :onward(step) => step.to
+    :astray(keep) => clues.end_of(game.attempt.route[..keep])
+  }
+}
+
+pub view HintNote() {
+  <div role="status">
+    if game.hint is some(hint) {
+      <div class="hint">
+        match hint {
+          :onward(_) => <p>"So far, so good. The scent leads on to the {spot_of(hint).label}."</p>
+          :astray(keep) => {
+            <p>"You lost the scent at the {spot_of(hint).label}, on step {keep + 1}."</p>
+            <button class="small" on.click={game.rewind(keep)}>"Go back there"</button>
+          }
+        }
+      </div>
+    }
+  </div>
+}

@@ -1,0 +1,32 @@
+import test_tabs { css, open_tab }
+import ./playing { choose, heading, traced }
+
+with test_tabs
+
+test "a hint shows the way on, costs a bone, and goes when the tracing moves" {
+  tab = open_tab("/")
+  choose(tab, ["teddy", "paint", "mud"])
+  tab.click("Hint")
+  expect tab.texts(css(".hint p")) == ["So far, so good. The scent leads on to the tulips."]
+  expect tab.attribute(css(".flag"), "transform") == "translate(1000.0 206.0)"
+  expect tab.is_disabled("Hint") and tab.name_of(css(".prize")) == "2 bones to earn"
+  choose(tab, ["tulips"])
+  expect tab.count(css(".hint")) == 0 and tab.count(css(".flag")) == 0 and tab.is_enabled("Hint")
+}
+
+test "a hint after a wrong turning leads back to it" {
+  tab = open_tab("/")
+  choose(tab, ["teddy", "bath", "cake"])
+  tab.click("Hint")
+  expect tab.texts(css(".hint p")) == ["You lost the scent at the teddy, on step 2."]
+  tab.click("Go back there")
+  expect heading(tab) == "At the teddy" and traced(tab) == 1
+}
+
+test "a hint doesn't follow the player to another case" {
+  tab = open_tab("/")
+  tab.click("Hint")
+  expect tab.count(css(".hint")) == 1
+  tab.click("Following case")
+  expect tab.count(css(".hint")) == 0 and tab.name_of(css(".prize")) == "3 bones to earn"
+}
