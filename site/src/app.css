@@ -1,7 +1,7 @@
 /* The board is as large as it can be while the whole page fits in the window. */
 .page {
   --notebook-width: 20.5rem;
-  --board-height: max(30rem, 100dvh - 13.5rem);
+  --board-height: max(34rem, 100dvh - 12rem);
   box-sizing: content-box;
   max-width: calc(var(--board-height) * 1.5 + var(--notebook-width) + 1rem);
   margin-inline: auto;

@@ -1,10 +1,13 @@
+import widgets/tooltips { Tooltips }
 import ./board { Board }
 import ./game
+import ./keys
+import ./legend { Legend }
 import ./notebook { Notebook }
 import ./picker { Picker }
 
 view Page() {
-  <div class="page {game.case.dog.name}">
+  <div class="page {game.case.dog.name}" on.keydown={keys.press(event)}>
     <header>
       <hgroup>
         <h1>"Where the Dog Went"</h1>
@@ -15,6 +18,8 @@ view Page() {
     <main>
       <div class="frame"><Board/></div>
       <Notebook/>
+      <Legend/>
     </main>
+    <Tooltips/>
   </div>
 }

@@ -23,3 +23,5 @@
 
 .flag { fill: var(--yarn); }
 .flag text { fill: #fff; font-size: 16px; font-weight: 700; text-anchor: middle; }
+
+.considered { fill: none; stroke: #ffe45c; stroke-width: 27; opacity: 0.45; }

@@ -73,6 +73,8 @@ view Tracks() {
           <Yarn curve={curve}/>
         } else if pen.lead is some(lead) and lead.step.stretch == index {
           <g class="lead"><Yarn curve={game.case.curve_of(lead.step)} reach={lead.reach}/></g>
+        } else if game.considered?.stretch == index {
+          <path class="considered" d={path_of(curve)}/>
         }
       </Track>
     }

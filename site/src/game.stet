@@ -4,7 +4,7 @@ import storage
 import ./attempt { Attempt, Hint }
 import ./casebook { CaseId, Casebook }
 import ./cases { Number }
-import ./clues { Objection }
+import ./clues { Objection, Step }
 import ./levels { Level }
 import ./rebuttal { rebut }
 import ./replay
@@ -19,6 +19,9 @@ pub var attempt = resumed()
 
 // A hint lasts until the tracing changes.
 pub var hint: Hint? = none
+
+// The turning that the pointer or the focus rests on in the notebook, which the board picks out.
+pub var considered: Step? = none
 
 pub live notes = @book.notes_on(@id)
 pub live outcome = @attempt.outcome()
@@ -55,6 +58,7 @@ fn resumed() -> Attempt {
 pub fn open(wanted: CaseId) {
   replay.stop()
   @hint = none
+  @considered = none
   @id = wanted
   @case = cases.generate(wanted.level, wanted.number)
   @attempt = resumed()
@@ -89,6 +93,8 @@ pub fn retreat() {
   rewind(min(at, @attempt.route.size - 1))
 }
 
+pub fn consider(step: Step?) { @considered = step }
+
 pub fn ask_for_hint() {
   if not @can_have_hint { return }
   @hint = @attempt.hint()
@@ -97,6 +103,7 @@ pub fn ask_for_hint() {
 
 fn tracing_changed() {
   @hint = none
+  @considered = none
   (open_id, places) = (@id, @attempt.route.map(step => step.to))
   @saved.change(it => {
     it.latest = open_id

@@ -28,3 +28,11 @@ progress { width: 100%; }
 .tools button { flex: auto; padding-inline: 0.5rem; }
 
 .entry :global(.kicker) { margin: 0; color: var(--primary-text); font-size: 0.85rem; font-weight: 600; }
+
+.choices kbd { margin-left: auto; }
+.entry p + p { margin-top: 0.5rem; }
+
+.trail { display: flex; flex-wrap: wrap; margin: auto 0 0; padding: 0; font-size: 0.85rem; list-style: none; }
+.trail li { margin: 0; }
+.trail li:not(:last-child)::after { content: "›"; margin-inline: 0.3rem; color: var(--muted-foreground); }
+.trail button { font-size: inherit; }

@@ -8,6 +8,7 @@ import ./hint { HintNote }
 import ./picker { Prize }
 import ./tracks { Swatch }
 import ./words
+import ./spots
 
 pub view Notebook() {
   <section class="notebook" aria-label="Notebook">
@@ -43,7 +44,12 @@ view Turning() {
   <div aria-live="polite">
     if game.attempt.route.is_empty() {
       <h3>"Start on the doormat"</h3>
-      <p>"Drag along the prints in one stroke, over every track once, and finish at the basket."</p>
+      <p>
+        "{game.case.dog.label} was alone all afternoon, and now looks very innocent. But the cake is on the floor."
+      </p>
+      <p>
+        "Drag along the prints in one stroke. Use every stretch of track once, let the clues choose each turning, and finish at the basket."
+      </p>
     } else {
       <h3>"At the {game.attempt.here().label}"</h3>
       <p class="arrival">
@@ -52,19 +58,46 @@ view Turning() {
     }
   </div>
   <ol class="choices">
-    for step in game.choices key step.stretch { <li><Choice step={step}/></li> }
+    for index, step in game.choices key step.stretch {
+      <li><Choice step={step} number={index + 1}/></li>
+    }
   </ol>
   <HintNote/>
+  if not game.attempt.route.is_empty() { <Trail/> }
 }
 
-view Choice(step: Step) {
+// The spots so far. Each goes back to when the dog was there.
+view Trail() {
+  live places = [spots.start] + game.attempt.route.map(step => step.to)
+
+  <ol class="trail wide-only" aria-label="Your route so far">
+    for count, spot in @places key count {
+      <li>
+        <button
+          class="link"
+          aria-label="Back to the {spot.label}, after {count.with_noun("step", "steps")}"
+          on.click={game.rewind(count)}
+        >
+          {spot.label}
+        </button>
+      </li>
+    }
+  </ol>
+}
+
+view Choice(step: Step, number: Int) {
   evidence = game.case.mystery.evidence
   stretch = evidence.stretches.get(step.stretch) else return
 
   <button
     aria-label="To the {step.to.label}"
     aria-describedby="ahead-{step.stretch}"
+    aria-keyshortcuts="{number}"
     on.click={game.go(step.to)}
+    on.pointerenter={if not event.touch { game.consider(step) }}
+    on.pointerleave={game.consider(none)}
+    on.focus={game.consider(step)}
+    on.blur={game.consider(none)}
   >
     <Swatch
       prints={stretch.prints}
@@ -78,6 +111,7 @@ view Choice(step: Step) {
         <span class="sr-only">". {words.crossings_of(evidence, step.stretch)}"</span>
       </small>
     </span>
+    <kbd class="wide-only">"{number}"</kbd>
   </button>
 }
 
@@ -100,13 +134,23 @@ view Tools() {
   live is_blank = game.attempt.route.is_empty()
 
   <div class="tools">
-    <button disabled={@is_blank or game.is_solved} on.click={game.undo()}>
+    <button
+      disabled={@is_blank or game.is_solved}
+      data-tip="Take back a step"
+      data-tip-keys="Backspace"
+      on.click={game.undo()}
+    >
       <Icon name={icons.undo_2}/>"Undo"
     </button>
     <button disabled={@is_blank} on.click={game.rewind(0)}>
       <Icon name={icons.rotate_ccw}/>"Start over"
     </button>
-    <button disabled={not game.can_have_hint} on.click={game.ask_for_hint()}>
+    <button
+      disabled={not game.can_have_hint}
+      data-tip="Hints cost bones"
+      data-tip-keys="H"
+      on.click={game.ask_for_hint()}
+    >
       <Icon name={icons.lightbulb}/>"Hint"
     </button>
   </div>

@@ -28,3 +28,25 @@ test "Undo takes back one step, and Start over all of them" {
   tab.click("Start over")
   expect heading(tab) == "Start on the doormat" and traced(tab) == 0
 }
+
+test "the route so far is listed, and goes back to any of its spots" {
+  tab = open_tab("/")
+  choose(tab, solution[..6])
+  expect tab.texts(css(".trail button"))
+    == ["doormat", "teddy", "paint", "mud", "tulips", "teddy", "bath"]
+  tab.click("Back to the teddy, after 5 steps")
+  expect heading(tab) == "At the teddy" and traced(tab) == 5
+}
+
+test "resting on a turning picks out its track" {
+  tab = open_tab("/")
+  choose(tab, solution[..3])
+  tab.hover("To the tulips")
+  expect (tab.attribute(css(".considered"), "d") else "").ends_with("1000.0 206.0")
+  tab.hover("Undo")
+  expect tab.count(css(".considered")) == 0
+}
+
+test "the legend shows a stain's shades in order" {
+  expect open_tab("/").texts(css(".stains figcaption")) == ["fresh", "fading", "faint", "clean"]
+}

@@ -10,7 +10,7 @@ pub view Picker() {
       for level in Level.all {
         <button
           aria-pressed={level == game.id.level}
-          title="{level.stretches} stretches"
+          data-tip="{level.stretches} stretches"
           on.click={if level != game.id.level { game.open(game.book.first_unsolved(level)) }}
         >
           {level.name}
@@ -40,7 +40,7 @@ pub view Picker() {
       class="total"
       role="img"
       aria-label="{game.book.bones().with_noun("bone", "bones")} in all"
-      title="Bones earned"
+      data-tip="Bones earned"
     >
       <Icon name={icons.bone}/>"{game.book.bones()}"
     </span>
@@ -58,7 +58,7 @@ pub view Prize() {
     class.earned={@is_earned}
     role="img"
     aria-label={@label}
-    title="{@label}. Hints and rejected routes cost bones."
+    data-tip="{@label}. Hints and rejected routes cost bones."
   >
     for place in 1..=3 {
       <span class.lost={place > @count}><Icon name={icons.bone}/></span>
