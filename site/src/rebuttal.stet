@@ -27,7 +27,7 @@ fn wrong_way(case: Case, step: Step) -> Rebuttal {
     title: "The toes point the other way",
     detail: "{went(step)}, but these prints lead from the {step.to.label} to the {step.from.label}.",
     stretches: [step.stretch],
-    focus: case.curve_of(step).pose_at(85.0).point,
+    focus: clear_view_of(case, step.stretch),
   }
 }
 
@@ -70,6 +70,14 @@ fn missed(case: Case, stretch: Int) -> Rebuttal {
     title: "It isn't nap time yet",
     detail: "You reached the basket without tracing {track_name(case.mystery.evidence.stretches[stretch])}.",
     stretches: [stretch],
-    focus: case.curves[stretch].middle(),
+    focus: clear_view_of(case, stretch),
   }
+}
+
+// A place on a stretch that's as far as can be from the crossings, which would hide its prints.
+fn clear_view_of(case: Case, stretch: Int) -> Point {
+  curve = case.curves[stretch]
+  places = [0.5, 0.4, 0.6, 0.3, 0.7].map(share => curve.pose_at(curve.length * share).point)
+  places.max_by(place => case.crossings.map(it => it.point.distance_to(place)).min() else 0.0)
+    else curve.middle()
 }

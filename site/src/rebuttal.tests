@@ -45,13 +45,17 @@ test "a track taken backward is shown its toes" {
   expect tab.is_visible(
     "You went from the teddy to the tulips, but these prints lead from the tulips to the teddy."
   )
-  expect ringed(tab).distance_to(Point(550.0, 445.0)) < 20.0
+  case = cases.generate(:puppy, 1)
+  expect case.curves[4].distance_to(ringed(tab)) < 0.1
+  expect case.crossings.all(it => it.point.distance_to(ringed(tab)) > 60.0)
 }
 
-test "a missed track is named, and lit" {
-  case = cases.generate(:puppy, 1)
-  shown = rebut(case, case.mystery.real_walk[..2], Objection { at: 2, clue: :left_over(6) })
-  expect shown.detail
-    == "You reached the basket without tracing the track between the cake and the bath."
-  expect shown.stretches == [6]
+test "a short cut to the basket is shown a track that it missed" {
+  tab = open_tab("/?level=menace&case=1")
+  choose(tab, ["flour", "basket"])
+  expect tab.texts(css("[role=alert] p"))
+    == ["You reached the basket without tracing the track between the flour and the paint."]
+  expect tab.count(css(".board .lit")) == 1
+  tab.click("Go back and try again")
+  expect heading(tab) == "At the flour" and traced(tab) == 1
 }
