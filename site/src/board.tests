@@ -1,4 +1,7 @@
 import test_tabs { BrowserTab, css, open_tab }
+import ./floor_plan { position }
+import ./spots { Spot }
+import ./tracks { coordinates }
 
 with test_tabs
 

@@ -1,4 +1,4 @@
-import ./clues { Overlap, Step }
+import ./clues { Overlap }
 import ./floor_plan { position }
 
 test "a case's picture has just what its evidence has" {

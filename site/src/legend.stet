@@ -18,13 +18,17 @@ pub view Legend() {
       <div class="samples"><Fading/></div>
       <div>
         <h2>"Stains fade at each stop"</h2>
-        <p>"Mud, flour and paint last three stretches. A new spill covers them, and the bath washes them off."</p>
+        <p>
+          "Mud, flour and paint last three stretches. A new spill covers them, and the bath washes them off."
+        </p>
       </div>
     </article>
     <article>
       <div class="samples">
         <figure><Swatch prints={:plain}/><figcaption>"toes"</figcaption></figure>
-        <figure><Swatch prints={:plain} is_scuffed={true}/><figcaption>"scuffs"</figcaption></figure>
+        <figure>
+          <Swatch prints={:plain} is_scuffed={true}/><figcaption>"scuffs"</figcaption>
+        </figure>
       </div>
       <div>
         <h2>"Toes point the way"</h2>
@@ -37,7 +41,10 @@ pub view Legend() {
 // The samples come from the rule itself, so they can't disagree with it.
 fn fading_prints() -> List<Prints> {
   var samples: List<Prints> = [paws.leaving(:paint, :plain)]
-  while samples.last() is some(prints) and prints != :plain { samples.push(paws.leaving(:ball, prints)) }
+  while samples.last() is some(prints) and prints != :plain {
+    samples.push(paws.leaving(:ball, prints))
+  }
+
   samples
 }
 
@@ -45,7 +52,9 @@ view Fading() {
   for index, prints in fading_prints() key index {
     <figure>
       <Swatch prints={prints}/>
-      <figcaption>if prints is :stained(_, strength) { {strength.name} } else { "clean" }</figcaption>
+      <figcaption>
+        if prints is :stained(_, strength) { {strength.name} } else { "clean" }
+      </figcaption>
     </figure>
   }
 }
@@ -59,5 +68,8 @@ view Crossing() {
 }
 
 view Sample(from: Point, to: Point, prints: Prints) {
-  <Track stretch={Stretch { from: :cat, to: :ball, prints }} curve={Curve(from, to, Bend {})}></Track>
+  <Track
+    stretch={Stretch { from: :cat, to: :ball, prints }}
+    curve={Curve(from, to, Bend {})}
+  ></Track>
 }

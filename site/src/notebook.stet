@@ -1,14 +1,14 @@
 // The panel beside the board, which says how things stand and what can be done next.
 import icons { Icon }
-import ./board { CloseUp }
 import ./clues { Step }
 import ./ending { Ending }
 import ./game
 import ./hint { HintNote }
 import ./picker { Prize }
+import ./spotlight { CloseUp }
+import ./spots
 import ./tracks { Swatch }
 import ./words
-import ./spots
 
 pub view Notebook() {
   <section class="notebook" aria-label="Notebook">

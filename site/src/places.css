@@ -1,0 +1,14 @@
+.spot text {
+  font-size: 15px;
+  font-weight: 700;
+  text-anchor: middle;
+  fill: #3a2a20;
+  stroke: #fbf3e1;
+  stroke-width: 5;
+  stroke-linejoin: round;
+  paint-order: stroke;
+}
+
+.here { fill: #fff6e650; stroke: var(--yarn); stroke-width: 4; }
+.flag { fill: var(--yarn); }
+.flag text { fill: #fff; font-size: 16px; font-weight: 700; text-anchor: middle; }
