@@ -30,3 +30,22 @@ main { display: grid; grid-template-columns: minmax(0, 1fr) var(--notebook-width
 .waffles { --coat: #f6e7c8; --ears: #d59a52; --muzzle: #fff; }
 .juniper { --coat: #c9703a; --ears: #7b3a18; --muzzle: #fdf0d8; }
 .mabel { --coat: #fbfaf6; --ears: #35302e; --muzzle: #e9e2d6; }
+
+/* A phone on its side has room for the board and a narrow notebook, and for little else. */
+@media (orientation: landscape) and (max-height: 500px) {
+  .page { --notebook-width: 17.5rem; --board-height: calc(100dvh - 1rem); }
+  h1 { font-size: 1.3rem; }
+  hgroup p { display: none; }
+}
+
+@media (orientation: portrait), (max-width: 640px) {
+  .page { padding-inline: 0.5rem; }
+  main { grid-template-columns: minmax(0, 1fr); gap: 0.6rem; }
+}
+
+@media (max-width: 700px) {
+  .page { padding-top: 0.4rem; }
+  header { gap: 0.2rem; margin-bottom: 0.4rem; }
+  h1 { font-size: 1.3rem; }
+  hgroup p { font-size: 0.85rem; }
+}

@@ -16,7 +16,7 @@ view Page() {
       <Picker/>
     </header>
     <main>
-      <div class="frame"><Board/></div>
+      <div class="frame" id="frame"><Board/></div>
       <Notebook/>
       <Legend/>
     </main>

@@ -1,13 +1,12 @@
 // The picture that the game is played on.
 import ./clues
-import ./floor_plan { height, width }
 import ./game
-import ./geometry { Point }
 import ./pen
 import ./places { Here, Places, Signpost }
 import ./replay
 import ./runner { Runner, TracksSoFar }
 import ./scenery { Ground, GroundPatterns, Scenery }
+import ./screen
 import ./spotlight { Spotlight }
 import ./tracks { PrintShapes, Track, Yarn, path_of }
 
@@ -15,28 +14,27 @@ pub view Board() {
   <svg
     class="board"
     class.open={game.outcome == :unfinished}
-    viewBox="0 0 {width} {height}"
+    viewBox={screen.view_box}
     role="img"
     aria-label="The house and the yard"
-    on.pointerdown={if event.button == 0 { pen.put_down(event.id, point_of(event)) }}
-    on.pointermove={pen.move(event.id, point_of(event))}
+    on.pointerdown={if event.button == 0 { pen.put_down(event.id, screen.point_of(event)) }}
+    on.pointermove={pen.move(event.id, screen.point_of(event))}
     on.pointerup={pen.lift(event.id)}
     on.pointercancel={pen.drop()}
   >
     <defs><GroundPatterns/><PrintShapes/></defs>
-    <Ground/>
-    if replay.frame is some(frame) { <TracksSoFar frame={frame}/> } else { <Tracks/> }
-    <Scenery/>
-    if game.outcome == :unfinished { <Here/> }
-    <Places/>
-    if replay.frame is some(frame) { <Runner frame={frame}/> }
-    <Signpost/>
-    if game.rebuttal is some(rebuttal) { <Spotlight rebuttal={rebuttal}/> }
+    <g transform={screen.turn}>
+      <Ground/>
+      if replay.frame is some(frame) { <TracksSoFar frame={frame}/> } else { <Tracks/> }
+      <Scenery/>
+      if game.outcome == :unfinished { <Here/> }
+      <Places/>
+      if replay.frame is some(frame) { <Runner frame={frame}/> }
+      <Signpost/>
+      if game.rebuttal is some(rebuttal) { <Spotlight rebuttal={rebuttal}/> }
+    </g>
   </svg>
 }
-
-// An event gives pixels on the screen, and the board may be drawn at any size.
-fn point_of(event: PointerEvent) -> Point { Point(event.x, event.y) * (width / event.width) }
 
 // The stretches are in the order that they were walked, so each is painted over the earlier ones.
 view Tracks() {

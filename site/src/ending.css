@@ -17,3 +17,7 @@
 
 .buttons { display: flex; gap: 0.4rem; }
 .buttons button { flex: auto; }
+
+@media (orientation: portrait), (max-width: 640px) {
+  .diary { flex: none; height: 9rem; }
+}

@@ -31,11 +31,17 @@ pub view Ending(verdict: Verdict) {
       </button>
     } else {
       <button on.click={replay.play()}><Icon name={icons.play}/>"Replay"</button>
-      <button class="primary" disabled={game.id.plus(1) is none} on.click={game.turn_page(1)}>
+      <button class="primary" disabled={game.id.plus(1) is none} on.click={open_next()}>
         "Next case"<Icon name={icons.arrow_right}/>
       </button>
     }
   </div>
+}
+
+// On a phone the button is far below the board, which has to come back into view.
+fn open_next() {
+  game.turn_page(1)
+  Window.scroll_into_view("frame")
 }
 
 view Diary() {

@@ -8,3 +8,9 @@ p { margin: 0; color: var(--muted-foreground); font-size: 0.875rem; line-height:
 figure { display: grid; margin: 0; }
 figcaption { margin: 0; color: var(--muted-foreground); font-size: 0.75rem; text-align: center; }
 .crossing { flex: none; width: 5.25rem; height: auto; border-radius: 0.5rem; }
+
+@media (max-width: 500px) {
+  .legend { padding: 0.5rem; }
+  .samples { display: grid; grid-template-columns: auto auto; }
+  .crossing { width: 7.45rem; }
+}

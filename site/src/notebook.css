@@ -21,7 +21,7 @@ progress { width: 100%; }
 
 .choices { display: grid; gap: 0.4rem; margin: 0; padding: 0; list-style: none; }
 .choices li { margin: 0; }
-.choices button { justify-content: start; gap: 0.7rem; width: 100%; height: auto; padding: 0.45rem 0.6rem; text-align: start; }
+.choices button { justify-content: start; gap: 0.7rem; width: 100%; height: auto; padding: 0.45rem 0.6rem; text-align: start; white-space: normal; }
 .choices small { display: block; color: var(--muted-foreground); font-weight: 400; }
 
 .tools { display: flex; gap: 0.4rem; }
@@ -36,3 +36,11 @@ progress { width: 100%; }
 .trail li { margin: 0; }
 .trail li:not(:last-child)::after { content: "›"; margin-inline: 0.3rem; color: var(--muted-foreground); }
 .trail button { font-size: inherit; }
+
+/* Under the board, what has just happened comes first, and the tools stay within reach. */
+@media (orientation: portrait), (max-width: 640px) {
+  .notebook { gap: 0.7rem; padding: 0.8rem; }
+  .entry { order: -1; }
+  .title { margin-bottom: -0.5rem; }
+  .tools { position: sticky; bottom: 0; margin: -0.4rem; padding: 0.4rem; background: var(--card); }
+}

@@ -126,8 +126,8 @@ view Rejection() {
     <h3>{rebuttal.title}</h3>
     <p>{rebuttal.detail}</p>
   </div>
-  <CloseUp focus={rebuttal.focus}/>
   <button class="primary" on.click={game.retreat()}>"Go back and try again"</button>
+  <CloseUp focus={rebuttal.focus}/>
 }
 
 view Tools() {

@@ -7,3 +7,11 @@ nav { display: flex; flex-wrap: wrap; align-items: center; gap: 0.3rem 0.9rem; }
 .total :global(svg), .prize :global(svg) { color: light-dark(#8a5a1c, #e8c88f); }
 .total :global(svg), .earned :global(svg) { fill: light-dark(#f7cf6e, #8a5a1c); }
 .lost { opacity: 0.2; }
+
+@media (max-width: 700px) {
+  nav { flex: auto; justify-content: space-between; gap: 0; font-size: 0.85rem; }
+  .segmented button { padding-inline: 0.45rem; font-size: 0.8rem; }
+  .stepper { gap: 0; }
+  .stepper button { width: 1.8rem; min-width: 0; }
+  .total { position: absolute; top: 0.8rem; right: 0.8rem; font-size: 1rem; }
+}

@@ -7,10 +7,11 @@ import ./mystery
 import ./pen
 import ./props { Prop }
 import ./replay
+import ./screen
 import ./spots { Spot }
 import ./tracks { coordinates }
 
-fn translation_to(spot: Spot) -> Text { "translate({coordinates(position(spot))})" }
+fn standing_on(spot: Spot) -> Text { "translate({coordinates(position(spot))}){screen.unturn}" }
 
 pub view Places() {
   // In a replay, each thing stays as it was until the dog gets there.
@@ -26,7 +27,7 @@ pub view Places() {
 }
 
 view Place(spot: Spot, is_disturbed: Bool) {
-  <g class="spot {spot.name}" transform={translation_to(spot)}>
+  <g class="spot {spot.name}" transform={standing_on(spot)}>
     <Prop spot={spot} is_disturbed={is_disturbed}/>
     if spot == :basket {
       if not replay.is_playing { <SleepingDog is_found_out={game.is_solved}/> }
@@ -38,7 +39,7 @@ view Place(spot: Spot, is_disturbed: Bool) {
 
 // Rings the spot that the tracing has reached.
 pub view Here() {
-  <circle class="here" r={spot_radius + 15.0} transform={translation_to(game.attempt.here())}/>
+  <circle class="here" r={spot_radius + 15.0} transform={standing_on(game.attempt.here())}/>
 }
 
 // Says where to look, when that needs saying.
@@ -58,7 +59,7 @@ pub view Signpost() {
 view Flag(spot: Spot, words: Str) {
   half_width = 14 + 4 * words.size
 
-  <g class="flag" transform={translation_to(spot)}>
+  <g class="flag" transform={standing_on(spot)}>
     <path d="M-9-54l9 11l9-11"/>
     <rect x={-half_width} y="-80" width={2 * half_width} height="28" rx="14"/>
     <text y="-60">{words}</text>

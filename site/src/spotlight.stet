@@ -5,6 +5,7 @@ import ./geometry { Point }
 import ./places { Places }
 import ./rebuttal { Rebuttal }
 import ./scenery { Ground, Scenery }
+import ./screen
 import ./tracks { Track, path_of }
 
 // Darkens all of the board but the tracks that a clue is about, and rings the clue itself.
@@ -28,13 +29,17 @@ pub view Spotlight(rebuttal: Rebuttal) {
 
 // The clue itself, magnified, with no yarn in the way.
 pub view CloseUp(focus: Point) {
-  <svg class="close-up" viewBox="{focus.x - 105.0} {focus.y - 80.0} 210 160" aria-hidden="true">
-    <Ground/>
-    for index, stretch in game.case.mystery.evidence.stretches key index {
-      <Track stretch={stretch} curve={game.case.curves[index]}></Track>
-    }
-    <Scenery/>
-    <Places/>
-    <circle class="clue" cx={focus.x} cy={focus.y} r="72"/>
+  live corner = screen.shown_at(focus) - Point(105.0, 80.0)
+
+  <svg class="close-up" viewBox="{@corner.x} {@corner.y} 210 160" aria-hidden="true">
+    <g transform={screen.turn}>
+      <Ground/>
+      for index, stretch in game.case.mystery.evidence.stretches key index {
+        <Track stretch={stretch} curve={game.case.curves[index]}></Track>
+      }
+      <Scenery/>
+      <Places/>
+      <circle class="clue" cx={focus.x} cy={focus.y} r="72"/>
+    </g>
   </svg>
 }
