@@ -61,6 +61,24 @@ pub fn Attempt.outcome(self) -> Outcome {
   :solved(@mystery.verdict)
 }
 
+// The latest point, within the first `count` steps and the one after, at which the clues in sight
+// allowed another way. It's given as the number of steps before it.
+pub fn Attempt.last_turning(self, count: Size) -> Size {
+  for at in reverse 0..min(count + 1, @route.size) {
+    if @had_another_way(at) { return at }
+  }
+
+  0
+}
+
+// The basket doesn't count, since it's plain that it comes last.
+fn Attempt.had_another_way(self, at: Size) -> Bool {
+  (evidence, before) = (@mystery.evidence, @route[..at])
+  solver.open_steps(evidence, before).any(step => {
+    step != @route[at] and step.to != spots.finish and clues.clue_against(evidence, before, step) is none
+  })
+}
+
 spec fn Attempt.can_be_finished(self, beginning: [Step]) -> Bool {
   any route in @mystery.solutions { begins_with(route, beginning) }
 }

@@ -38,16 +38,13 @@ pub view Board() {
 
 // The stretches are in the order that they were walked, so each is painted over the earlier ones.
 view Tracks() {
-  // A rejected tracing is marked only as far as the clues allow.
-  live marked = game.attempt.route[..(game.objection?.at else game.attempt.route.size)].list()
-
   <g class="tracks">
     for index, stretch in game.case.mystery.evidence.stretches key index {
       curve = game.case.curves[index]
-      is_traced = clues.has_walked(@marked, index)
+      is_traced = clues.has_walked(game.standing, index)
 
       // The latest stretch stays bright, since its prints say what the paws carry.
-      is_latest = @marked.last()?.stretch == index
+      is_latest = game.standing.last()?.stretch == index
       <Track
         stretch={stretch}
         curve={curve}

@@ -27,11 +27,19 @@ pub live notes = @book.notes_on(@id)
 pub live outcome = @attempt.outcome()
 pub live is_solved = @outcome is :solved(_)
 pub live objection: Objection? = if @outcome is :rejected(objection) { objection } else { none }
+
+// The part of the tracing that stands. After a rejection, it stops short of the step at fault.
+pub live standing = @attempt.route[..standing_count()].list()
 pub live rebuttal = @objection.map(it => rebut(@case, @attempt.route, it))
 pub live can_have_hint = @outcome == :unfinished and @hint is none
 
 // The stretches are numbered in the order that they were walked, so they mustn't be offered in it.
 pub live choices = @attempt.open_steps().sorted_by(step => step.to.label)
+
+fn standing_count() -> Size {
+  at = @objection?.at else return @attempt.route.size
+  min(at, @attempt.route.size - 1)
+}
 
 fn id_in_address() -> CaseId? {
   level = try Level.from_name(try router.query("level"))
@@ -85,12 +93,6 @@ pub fn rewind(count: Size) {
 
 pub fn undo() {
   if not @is_solved and @attempt.route.size > 0 { rewind(@attempt.route.size - 1) }
-}
-
-// Goes back to just before the step that a clue contradicts, or out of the basket if there's none.
-pub fn retreat() {
-  at = @objection?.at else return
-  rewind(min(at, @attempt.route.size - 1))
 }
 
 pub fn consider(step: Step?) { @considered = step }

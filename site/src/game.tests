@@ -33,7 +33,7 @@ test "a rejection costs a bone, once, and a solved case pays once" {
   tab.reload()
   tab.reload()
   expect heading(tab) == "That track came later" and prize(tab) == "2 bones to earn"
-  tab.click("Go back and try again")
+  tab.click("Try again from the mud")
   choose(tab, solution[3..])
   expect prize(tab) == "2 bones earned" and total(tab) == "2 bones in all"
   tab.click("Start over")

@@ -118,6 +118,7 @@ view Choice(step: Step, number: Int) {
 view Rejection() {
   rebuttal = game.rebuttal else return
   at = game.objection?.at else return
+  turning = game.attempt.last_turning(at)
 
   <div role="alert">
     if at < game.attempt.route.size {
@@ -126,7 +127,7 @@ view Rejection() {
     <h3>{rebuttal.title}</h3>
     <p>{rebuttal.detail}</p>
   </div>
-  <button class="primary" on.click={game.retreat()}>"Go back and try again"</button>
+  <button class="primary" on.click={game.rewind(turning)}>"Try again from the {clues.end_of(game.attempt.route[..turning]).label}"</button>
   <CloseUp focus={rebuttal.focus}/>
 }
 

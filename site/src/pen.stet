@@ -20,9 +20,9 @@ pub fn put_down(pointer: Int, point: Point) {
   if @press is some(other) and other.pointer != pointer { return }
 
   // After a rejection, the yarn can be picked up where it stops.
-  if game.objection is some(objection) {
-    if stroke.spot_at(point) != clues.end_of(game.attempt.route[..objection.at]) { return }
-    game.retreat()
+  if game.objection is not none {
+    if stroke.spot_at(point) != clues.end_of(game.standing) { return }
+    game.rewind(game.standing.size)
   }
 
   if game.outcome != :unfinished { return }

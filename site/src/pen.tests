@@ -108,3 +108,14 @@ test "a second finger doesn't draw" {
   tab.finger_up(finger: 2)
   expect traced(tab) == 0
 }
+
+test "pressing the basket after a short cut doesn't hand the same route in again" {
+  set_time_limit(120s)
+  tab = open_tab("/?level=menace&case=1")
+  press_and_drag(tab, [:doormat, :flour, :basket])
+  tab.pointer_up()
+  for _ in 0..3 { tap(tab, position(:basket)) }
+  expect tab.attribute(css(".prize"), "aria-label") == "2 bones to earn"
+  tap(tab, position(:flour))
+  expect heading(tab) == "At the flour"
+}

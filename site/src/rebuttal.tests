@@ -23,7 +23,7 @@ test "a track taken too soon is shown the crossing that it lies on top of" {
   expect ringed(tab).distance_to(Point(680.0, 205.0)) < 20.0
   expect tab.count(css(".board .yarn")) == 3
 
-  tab.click("Go back and try again")
+  tab.click("Try again from the mud")
   expect heading(tab) == "At the mud" and traced(tab) == 3 and tab.count(css(".clue")) == 0
 }
 
@@ -56,6 +56,14 @@ test "a short cut to the basket is shown a track that it missed" {
   expect tab.texts(css("[role=alert] p"))
     == ["You reached the basket without tracing the track between the flour and the paint."]
   expect tab.count(css(".board .lit")) == 1
-  tab.click("Go back and try again")
+  tab.click("Try again from the flour")
   expect heading(tab) == "At the flour" and traced(tab) == 1
+}
+
+test "when the step at fault was the only way on, trying again goes back to a real turning" {
+  tab = open_tab("/?level=rascal&case=2")
+  for _ in 0..12 { tab.press("1") }
+  expect tab.is_visible("The first problem is at step 6") and tab.count(css(".board .yarn")) == 5
+  tab.click("Try again from the mud")
+  expect traced(tab) == 3
 }
