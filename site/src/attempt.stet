@@ -75,7 +75,9 @@ pub fn Attempt.last_turning(self, count: Size) -> Size {
 fn Attempt.had_another_way(self, at: Size) -> Bool {
   (evidence, before) = (@mystery.evidence, @route[..at])
   solver.open_steps(evidence, before).any(step => {
-    step != @route[at] and step.to != spots.finish and clues.clue_against(evidence, before, step) is none
+    step != @route[at]
+      and step.to != spots.finish
+      and clues.clue_against(evidence, before, step) is none
   })
 }
 

@@ -42,3 +42,9 @@ test "the toes point the way that the dog went" {
   (_, some(angle)) = (transform else "").cut_text("rotate(") else panic("the print isn't turned")
   expect -110 < (angle.replace(")", "").to_int() else 0) < -70
 }
+
+test "a scuffed track has no toes to give its direction away" {
+  tab = open_tab("/?level=menace&case=1")
+  expect tab.count(css(".board .prints:has([href='#scuff'])")) == 6
+  expect tab.count(css(".board .prints:has([href='#paw'])")) == 17
+}

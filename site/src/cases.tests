@@ -1,4 +1,6 @@
-import ./clues { Overlap }
+import random
+import ./attempt { Attempt }
+import ./clues { Overlap, Step }
 import ./floor_plan { position }
 
 test "a case's picture has just what its evidence has" {
@@ -29,4 +31,59 @@ test "the first cases of each level fit it, and either verdict comes up" {
 test "a number always gives the same case" {
   expect generate(:puppy, 1).mystery.real_walk.map(step => step.to)
     == [:teddy, :paint, :mud, :tulips, :teddy, :bath, :cake, :flour, :mud, :cat, :basket]
+}
+
+// A plain model of the brief, which shares no code with the judge. A dog walks the route with paws
+// of its own, and this gives the first step at which it would leave a different picture.
+fn first_difference(case: Case, route: [Step]) -> Int? {
+  var carried = "", steps_left = 0
+  for at, step in route {
+    if step.from is :mud | :flour | :paint { (carried, steps_left) = (step.from.name, 3) }
+    if step.from == :bath { steps_left = 0 }
+    left_behind = if steps_left == 0 {
+      "clean"
+    } else {
+      "{["faint", "fading", "fresh"][steps_left - 1]} {carried}"
+    }
+
+    steps_left = max(steps_left - 1, 0)
+
+    stretch = case.mystery.evidence.stretches[step.stretch]
+    if stretch.prints.label() != left_behind { return at }
+    if stretch.to != step.to and not stretch.is_scuffed { return at }
+    for crossing in case.crossings {
+      if crossing.top == step.stretch and route[..at].all(it => it.stretch != crossing.under) {
+        return at
+      }
+    }
+  }
+
+  if route.size < case.curves.size { route.size } else { none }
+}
+
+// Follows a solution for a while, and then turns at random.
+fn stray(case: Case, edit rng: Rng) -> Attempt {
+  var attempt = Attempt(case.mystery)
+  solution = rng.choice(case.mystery.solutions) else panic("there's no solution")
+  for step in solution[..rng.below(solution.size)] { expect attempt.go(step.to) }
+  while attempt.here() != :basket {
+    step = rng.choice(attempt.open_steps()) else panic("the tracing is stuck")
+    expect attempt.go(step.to)
+  }
+
+  attempt
+}
+
+test "routes through real cases are judged as a plain model judges them" {
+  set_time_limit(120s)
+  case = generate(Level.all[each(0..4)], each(5, 6, 7))
+  var rng = random.new(1)
+  for _ in 0..300 {
+    attempt = stray(case, edit rng)
+    match attempt.outcome() {
+      :rejected(objection) => expect first_difference(case, attempt.route) == objection.at
+      :solved(_) => expect first_difference(case, attempt.route) is none
+      :unfinished => panic("the route has reached the basket")
+    }
+  }
 }

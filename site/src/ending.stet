@@ -30,13 +30,22 @@ pub view Ending(verdict: Verdict) {
         <Icon name={icons.skip_forward}/>"Skip to the verdict"
       </button>
     } else {
-      <button on.click={replay.play()}><Icon name={icons.play}/>"Replay"</button>
-      <button class="primary" disabled={game.id.plus(1) is none} on.click={open_next()}>
+      <button on.click={if is_single(event) { replay.play() }}>
+        <Icon name={icons.play}/>"Replay"
+      </button>
+      <button
+        class="primary"
+        disabled={game.id.plus(1) is none}
+        on.click={if is_single(event) { open_next() }}
+      >
         "Next case"<Icon name={icons.arrow_right}/>
       </button>
     }
   </div>
 }
+
+// These buttons take the place of Skip, so the second half of a double click on that lands on them.
+fn is_single(click: PointerEvent) -> Bool { click.click_count < 2 }
 
 // On a phone the button is far below the board, which has to come back into view.
 fn open_next() {

@@ -70,3 +70,26 @@ test "someone who asks for less motion goes straight to the verdict" {
   choose(tab, solution)
   expect heading(tab) == "The cake fell after the bath"
 }
+
+test "a route that isn't the dog's own is accepted if it fits, and is the one that's replayed" {
+  set_time_limit(120s)
+  tab = open_tab("/?level=menace&case=7")
+
+  // The dog really went on from the slippers to the ball, and came to the cake later.
+  choose(tab, ["flour", "mud", "paint", "gnome", "ball", "tulips", "bone", "mud", "teddy"])
+  choose(tab, ["flour", "cat", "teddy", "laundry", "bath"])
+  choose(tab, ["slippers", "cat", "food bowl", "cake", "slippers", "ball", "bone", "cat", "basket"])
+  tab.double_click("Skip to the verdict")
+  expect heading(tab) == "The cake fell after the bath" and tab.count(css(".aside")) == 1
+  expect tab.texts(css(".crucial")) == ["3:26 Jumped in the bath.", "4:07 The cake fell."]
+}
+
+test "the cake can fall first" {
+  set_time_limit(120s)
+  tab = open_tab("/?level=puppy&case=2")
+  choose(tab, ["flour", "cake", "food bowl", "slippers", "teddy", "paint", "food bowl", "bath"])
+  choose(tab, ["slippers", "mud", "basket"])
+  tab.click("Skip to the verdict")
+  expect heading(tab) == "The cake fell before the bath" and tab.count(css(".aside")) == 0
+  expect tab.is_visible("Pepper got to the cake at 1:43, and washed off the evidence at 3:54.")
+}

@@ -81,3 +81,8 @@ test "a case can be played when nothing can be saved" {
   choose(tab, solution[..2])
   expect heading(tab) == "At the paint"
 }
+
+test "clicking at random never breaks the page" {
+  set_time_limit(120s)
+  open_tab("/").run_random_steps(50)
+}

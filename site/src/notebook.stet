@@ -127,7 +127,9 @@ view Rejection() {
     <h3>{rebuttal.title}</h3>
     <p>{rebuttal.detail}</p>
   </div>
-  <button class="primary" on.click={game.rewind(turning)}>"Try again from the {clues.end_of(game.attempt.route[..turning]).label}"</button>
+  <button class="primary" on.click={game.rewind(turning)}>
+    "Try again from the {clues.end_of(game.attempt.route[..turning]).label}"
+  </button>
   <CloseUp focus={rebuttal.focus}/>
 }
 
