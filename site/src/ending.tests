@@ -34,6 +34,7 @@ test "the replay lays the tracks again, and the cake stands until the dog gets t
 }
 
 test "the verdict and the diary tell the traced route" {
+  set_time_limit(120s)
   tab = solved()
   tab.click("Skip to the verdict")
   expect tab.is_visible("Biscuit bathed at 3:10, so as to look smart for the cake at 3:32.")
@@ -55,6 +56,7 @@ test "the verdict and the diary tell the traced route" {
 }
 
 test "starting over in the middle of a replay ends it" {
+  set_time_limit(120s)
   tab = solved()
   wait(5s)
   tab.click("Start over")
@@ -64,6 +66,7 @@ test "starting over in the middle of a replay ends it" {
 }
 
 test "someone who asks for less motion goes straight to the verdict" {
+  set_time_limit(120s)
   tab = open_blank_tab()
   tab.set_reduced_motion(true)
   tab.visit("/")

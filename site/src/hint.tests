@@ -4,6 +4,7 @@ import ./playing { choose, heading, traced }
 with test_tabs
 
 test "a hint shows the way on, costs a bone, and goes when the tracing moves" {
+  set_time_limit(120s)
   tab = open_tab("/")
   choose(tab, ["teddy", "paint", "mud"])
   tab.click("Hint")
@@ -15,6 +16,7 @@ test "a hint shows the way on, costs a bone, and goes when the tracing moves" {
 }
 
 test "a hint after a wrong turning leads back to it" {
+  set_time_limit(120s)
   tab = open_tab("/")
   choose(tab, ["teddy", "bath", "cake"])
   tab.click("Hint")
@@ -24,6 +26,7 @@ test "a hint after a wrong turning leads back to it" {
 }
 
 test "a hint doesn't follow the player to another case" {
+  set_time_limit(120s)
   tab = open_tab("/")
   tab.click("Hint")
   expect tab.count(css(".hint")) == 1

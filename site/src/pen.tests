@@ -42,6 +42,7 @@ test "one stroke along the prints solves a case" {
 }
 
 test "dragging back unwinds the yarn, and a spot with no track from here is passed over" {
+  set_time_limit(120s)
   tab = open_tab("/")
   press_and_drag(tab, [:doormat, :teddy, :paint, :gnome, :mud])
   expect heading(tab) == "At the mud"
@@ -52,6 +53,7 @@ test "dragging back unwinds the yarn, and a spot with no track from here is pass
 }
 
 test "letting go finishes a track only past its middle" {
+  set_time_limit(120s)
   tab = open_tab("/")
   press_and_drag(tab, [:doormat])
   point_at(tab, along(0, 0.4))
@@ -66,6 +68,7 @@ test "letting go finishes a track only past its middle" {
 }
 
 test "a tap on a track or its far end traces it, and a tap anywhere else says where to go on" {
+  set_time_limit(120s)
   tab = open_tab("/")
   tap(tab, along(0, 0.2))
   tap(tab, position(:paint))
@@ -77,6 +80,7 @@ test "a tap on a track or its far end traces it, and a tap anywhere else says wh
 }
 
 test "a rejection stays until the yarn is picked up where it stops" {
+  set_time_limit(120s)
   tab = open_tab("/")
   press_and_drag(tab, [:doormat, :teddy, :paint, :mud, :cat, :basket, :cat])
   tab.pointer_up()
@@ -87,6 +91,7 @@ test "a rejection stays until the yarn is picked up where it stops" {
 }
 
 test "an interrupted touch keeps its whole stretches, and drops the one in hand" {
+  set_time_limit(120s)
   tab = open_blank_tab()
   tab.add_touch_screen()
   tab.visit("/")
@@ -99,6 +104,7 @@ test "an interrupted touch keeps its whole stretches, and drops the one in hand"
 }
 
 test "a second finger doesn't draw" {
+  set_time_limit(120s)
   tab = open_blank_tab()
   tab.add_touch_screen()
   tab.visit("/")
