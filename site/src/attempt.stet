@@ -96,18 +96,10 @@ pub fn Attempt.hint(self) -> Hint? {
 
   claim if result is none { is_solution(@mystery.evidence, @route) }
 
-  prove @mystery.solutions.has(@mystery.real_walk)
   nearest = @mystery.solutions.max_by(route => shared_steps(route, @route))
     else panic("the real walk is always a solution")
-  prove @mystery.solutions.has(nearest)
   keep = shared_steps(nearest, @route)
-  if keep < @route.size {
-    prove every route in @mystery.solutions { not begins_with(route, @route[..keep + 1]) } by {
-      prove shared_steps(route, @route) <= keep
-    }
-
-    return :astray(keep)
-  }
+  if keep < @route.size { return :astray(keep) }
 
   :onward(try nearest.get(keep))
 }

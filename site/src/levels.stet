@@ -4,7 +4,7 @@ import ./mystery { Mystery }
 import ./solver
 
 // The last three columns are how many wrong turnings of each kind a level asks for. The first
-// level has no traps at all, so each of its turnings can be chosen on the spot.
+// level asks for no traps at all, so that each of its turnings can be chosen on the spot.
 pub table Level | stretches: Int | scuffs: Int | stains: Int | overlaps: Int | traps: Int {
   puppy         | 11             | 0           | 1           | 1             | 0
   scamp         | 16             | 0           | 2           | 1             | 1

@@ -23,18 +23,15 @@ pub fn Walk.go(edit self, to: Spot, crossed: [Int] = [], is_scuffed: Bool = fals
 
   (from, top) = (clues.end_of(@route), @route.size)
   prints = paws.leaving(from, clues.last_prints(@evidence, @route))
-  spec (evidence, route) = (@evidence, @route)
   @evidence.stretches.push(Stretch { from, to, prints, is_scuffed })
   @evidence.overlaps.append(crossed.map(under => Overlap { top, under }))
   @route.push(Step { stretch: top, from, to })
 
   // The new clues are all about the new step, so the earlier steps still agree with them.
-  prove every i in 0..top { clues.agrees(@evidence, @route[..i], @route[i]) } by {
-    prove clues.agrees(evidence, route[..i], route[i])
-  }
+  prove every i in 0..top { clues.agrees(@evidence, @route[..i], @route[i]) }
 
+  // And each stretch that the new step treads on was walked before it.
   prove every under in crossed { @route[..top][under].stretch == under }
-  prove clues.agrees(@evidence, @route[..top], @route[top])
 }
 
 pub type Verdict = cake_first | bath_first

@@ -10,10 +10,6 @@ pub fn open_steps(evidence: Evidence, route: [Step]) -> List<Step> {
   here = clues.end_of(route)
   var steps = List<Step>()
   for index, stretch in evidence.stretches {
-    invariant every step: Step {
-      steps.has(step) == (is_open(evidence, route, step) and step.stretch < index)
-    }
-
     if clues.has_walked(route, index) { continue }
     if stretch.from == here {
       steps.push(Step { stretch: index, from: here, to: stretch.to })
@@ -56,7 +52,7 @@ fn solutions_from(evidence: Evidence, so_far: [Step]) -> List<List<Step>> {
 
   steps = open_steps(evidence, so_far)
   for index, step in steps {
-    invariant every route in found { is_solution(evidence, route) }
+    // A solution that begins this way has been found, or else its next step is still to be tried.
     invariant every route: List<Step> {
       if is_solution(evidence, route) and begins_with(route, so_far) {
         found.has(route) or (route.size > so_far.size and steps[index..].has(route[so_far.size]))
