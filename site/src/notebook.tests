@@ -12,6 +12,10 @@ test "a turning lists every untraced track, with its prints" {
   choices = tab.texts(css(".choices small"))
   expect choices.map(it => it.cut('.').0.trim())
     == ["fresh mud, heading there", "fresh flour, coming back", "fresh mud, heading there"]
+  turns = [1, 2, 3].map(
+    row => tab.attribute(css(".choices li:nth-child({row}) .prints > g"), "transform") else ""
+  )
+  expect turns == ["rotate(0)", "rotate(180)", "rotate(0)"]
   expect choices[1].ends_with(
     "It lies on top of the track between the teddy and the tulips. "
       + "It lies under the track between the basket and the cat. "

@@ -125,3 +125,11 @@ test "pressing the basket after a short cut doesn't hand the same route in again
   tap(tab, position(:flour))
   expect heading(tab) == "At the flour"
 }
+
+test "the yarn in hand starts from here, even against the toes" {
+  set_time_limit(120s)
+  tab = open_tab("/")
+  press_and_drag(tab, [:doormat, :teddy])
+  point_at(tab, along(4, 0.8))
+  expect (tab.attribute(css(".lead path:first-child"), "d") else "").starts_with("M548.0 530.0")
+}

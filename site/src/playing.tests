@@ -15,5 +15,6 @@ pub fn heading(tab: BrowserTab) -> Text { tab.texts(css(".notebook h3")).join(" 
 pub fn traced(tab: BrowserTab) -> Int {
   count = tab.count(css(".board .prints > .yarn"))
   expect tab.texts(css(".progress span"))[0].starts_with("{count} of ")
+  expect tab.attribute(css("progress"), "value") == "{count}"
   count
 }

@@ -23,6 +23,13 @@ test "a track taken too soon is shown the crossing that it lies on top of" {
   expect ringed(tab).distance_to(Point(680.0, 205.0)) < 20.0
   expect tab.count(css(".board .yarn")) == 3
 
+  // The two tracks are lit, and the close-up is centered on their crossing.
+  lit = [1, 2].map(nth => tab.attribute(css(".lit:nth-of-type({nth})"), "d") else "")
+  expect lit[0].starts_with("M1000.0 206.0") and lit[0].ends_with("548.0 530.0")
+  expect lit[1].starts_with("M768.0 268.0") and lit[1].ends_with("492.0 318.0")
+  corner = ringed(tab) - Point(105.0, 80.0)
+  expect tab.attribute(css(".close-up"), "viewBox") == "{corner.x} {corner.y} 210 160"
+
   tab.click("Try again from the mud")
   expect heading(tab) == "At the mud" and traced(tab) == 3 and tab.count(css(".clue")) == 0
 }
