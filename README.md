@@ -36,8 +36,8 @@ are this page's choices. So is throwing away any walk whose clues would allow bo
 For every case and every tracing, as long as the call returns:
 
 - A tracing is always one unbroken line from the doormat, which uses no stretch twice.
-- A tracing is accepted if it's a solution by the first four rules, and only then. The judge is never
-  told the real walk.
+- A tracing is accepted if it's a solution by the first four rules, and only then, whether or not
+  it's the real walk.
 - The clue that a rejection names really does contradict that step, and no earlier step contradicts
   any clue. A step that's on the way to a solution is never blamed.
 - The real walk is always a solution, so no case is impossible.
