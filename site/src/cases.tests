@@ -1,3 +1,4 @@
+import crc
 import random
 import ./attempt { Attempt }
 import ./clues { Overlap, Step }
@@ -31,6 +32,46 @@ test "the first cases of each level fit it, and either verdict comes up" {
 test "a number always gives the same case" {
   expect generate(:puppy, 1).mystery.real_walk.map(step => step.to)
     == [:teddy, :paint, :mud, :tulips, :teddy, :bath, :cake, :flour, :mud, :cat, :basket]
+}
+
+// A checksum of all that a player sees of a case: its dog, its clues, and where its tracks run.
+fn fingerprint(case: Case) -> Text {
+  var text = "{case.dog.label}"
+  for index, stretch in case.mystery.evidence.stretches {
+    text.add("; {stretch.from.name} {stretch.to.name} {stretch.prints.label()}")
+    if stretch.is_scuffed { text.add(" scuffed") }
+    curve = case.curves[index]
+    for share in [0.25, 0.75] {
+      point = curve.pose_at(curve.length * share).point
+      text.add(" by {point.x.to_fixed(0)},{point.y.to_fixed(0)}")
+    }
+  }
+
+  for overlap in case.mystery.evidence.overlaps { text.add("; {overlap.top} on {overlap.under}") }
+  Int(crc.crc32(0, text)).hex(8)
+}
+
+// These are the cases that players already have. If one differs, mend the generator and not this.
+table published(level: Level) -> Str {
+  :puppy  => "8c2983b0 600bf047 a48f226f 7d1e7ad2 0e2df5f2 3588387c cb51616b a4493ebd"
+  :scamp  => "a6869187 fd4670d0 951abbeb 7db6d352 198493d2 7ffabf59 3e7294bc 2ba54b64"
+  :rascal => "c404a046 63642491 41f6c0b5 30273312 cdf9e692 7c9d013c f3331a09 1b5fed4c"
+  :menace => "0199a4b3 d8dbe50b 1ce2e7f3 929d3a3c ff04fa8b 0e3641da b915ee0f 4646dcb6"
+}
+
+test "every level's numbers give the cases that they always have" {
+  set_time_limit(120s)
+  level = Level.all[each(0..4)]
+  numbers: List<Number> = [1, 2, 3, 4, 5, 100, 65_537, 999_999]
+  expect numbers.map(number => fingerprint(generate(level, number))).join(" ") == published(level)
+}
+
+// Puppy 462 fits its level at the 958th try, and Menace 317 never does.
+test "a case that takes nearly all of the generator's patience, or all of it, stays the same" {
+  set_time_limit(120s)
+  (late, nearest) = (generate(:puppy, 462), generate(:menace, 317))
+  expect fingerprint(late) == "be2a4f45" and Level.puppy.misfit(late.mystery) == 0
+  expect fingerprint(nearest) == "f175acb6" and Level.menace.misfit(nearest.mystery) == 1
 }
 
 // A plain model of the brief, which shares no code with the judge. A dog walks the route with paws

@@ -74,6 +74,21 @@ test "a saved tracing is kept only as far as it follows the tracks" {
   expect heading(tab) == "At the teddy" and traced(tab) == 1
 }
 
+// The text is what the first version of the page saved, so it mustn't be brought up to date.
+test "a casebook that's already in a browser still means the same" {
+  tab = open_blank_tab()
+  tab.store(
+    :local,
+    "casebook",
+    `{"latest":{"level":"scamp","number":2},"notes":{`
+      + `"scamp-2":{"places":["bath","slippers"],"slips":1,"bones":0},`
+      + `"puppy-1":{"places":[],"slips":0,"bones":3}}}`,
+  )
+  tab.visit("/")
+  expect tab.address() == "/?level=scamp&case=2" and heading(tab) == "At the slippers"
+  expect traced(tab) == 2 and prize(tab) == "2 bones to earn" and total(tab) == "3 bones in all"
+}
+
 test "a case can be played when nothing can be saved" {
   tab = open_blank_tab()
   tab.set_storage_full(true)
