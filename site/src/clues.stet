@@ -25,13 +25,21 @@ pub type Clue =
 pub data Objection { at: Int, clue: Clue }
 
 pub fn Stretch.joins(self, one: Spot, other: Spot) -> Bool {
+  claim result == [(@from, @to), (@to, @from)].has((one, other))
+
   (@from == one and @to == other) or (@from == other and @to == one)
 }
 
 // Where a route has got to.
-pub fn end_of(route: [Step]) -> Spot { route.last()?.to else spots.start }
+pub fn end_of(route: [Step]) -> Spot {
+  claim result == if route.is_empty() { Spot.doormat } else { route[route.size - 1].to }
+
+  route.last()?.to else spots.start
+}
 
 pub fn has_walked(route: [Step], stretch: Int) -> Bool {
+  claim result == any i in 0..route.size { route[i].stretch == stretch }
+
   route.any(step => step.stretch == stretch)
 }
 
@@ -46,22 +54,25 @@ pub spec fn is_stroke(evidence: Evidence, route: [Step]) -> Bool {
   every i, step in route {
     0 <= step.stretch < evidence.stretches.size
       and evidence.stretches[step.stretch].joins(step.from, step.to)
-      and step.from == (if i == 0 { spots.start } else { route[i - 1].to })
+      and step.from == (if i == 0 { Spot.doormat } else { route[i - 1].to })
       and every earlier in 0..i { route[earlier].stretch != step.stretch }
+  }
+}
+
+// What's on the paws after some steps.
+spec fn arriving(evidence: Evidence, before: [Step]) -> Prints {
+  if before.is_empty() {
+    :plain
+  } else {
+    evidence.stretches[before[before.size - 1].stretch].prints
   }
 }
 
 // Whether a step agrees with every clue, coming after the steps in `before`.
 pub spec fn agrees(evidence: Evidence, before: [Step], step: Step) -> Bool {
   stretch = evidence.stretches[step.stretch]
-  arriving = if before.is_empty() {
-    Prints.plain
-  } else {
-    evidence.stretches[before[before.size - 1].stretch].prints
-  }
-
   (stretch.is_scuffed or stretch.from == step.from)
-    and stretch.prints == paws.leaving(step.from, arriving)
+    and stretch.prints == paws.leaving(step.from, arriving(evidence, before))
     and every overlap in evidence.overlaps {
       if overlap.top == step.stretch {
         any earlier in before { earlier.stretch == overlap.under }
@@ -77,7 +88,7 @@ pub spec fn agrees_up_to(evidence: Evidence, route: [Step], count: Int) -> Bool 
 pub spec fn is_solution(evidence: Evidence, route: [Step]) -> Bool {
   is_stroke(evidence, route)
     and agrees_up_to(evidence, route, route.size)
-    and end_of(route) == spots.finish
+    and end_of(route) == :basket
     and every stretch in 0..evidence.stretches.size {
       any step in route { step.stretch == stretch }
     }
@@ -98,8 +109,8 @@ spec fn speaks_against(clue: Clue, evidence: Evidence, before: [Step], step: Ste
   stretch = evidence.stretches[step.stretch]
   match clue {
     :toes => not stretch.is_scuffed and stretch.from != step.from
-    :stain(carried) => carried == paws.leaving(step.from, last_prints(evidence, before))
-      and carried != stretch.prints
+    :stain(carried) =>
+      carried == paws.leaving(step.from, arriving(evidence, before)) and carried != stretch.prints
     :overlap(under) =>
       evidence.overlaps.has(Overlap { top: step.stretch, under }) and not has_walked(before, under)
     :left_over(_) => false
@@ -110,6 +121,8 @@ spec fn speaks_against(clue: Clue, evidence: Evidence, before: [Step], step: Ste
 
 // The prints that a route ends with. The dog starts with clean paws.
 pub fn last_prints(evidence: Evidence, route: [Step]) -> Prints {
+  claim result == arriving(evidence, route)
+
   step = route.last() else return :plain
   evidence.stretches[step.stretch].prints
 }
@@ -167,13 +180,39 @@ pub fn judge(evidence: Evidence, route: [Step]) -> Objection? {
   none
 }
 
-// These two say that no harm comes of the rules above, without going through `agrees`.
+// These say that no harm comes of the rules above, without going through `agrees`.
 
 // An accepted route never puts a track down before one that it lies on top of.
 pub proof fn top_comes_later(evidence: Evidence, route: [Step], top: Int, under: Int) {
   require is_solution(evidence, route) and 0 <= top < route.size and 0 <= under < route.size
   require evidence.overlaps.has(Overlap { top: route[top].stretch, under: route[under].stretch })
   claim under < top
+}
+
+// An accepted route never has a stain that it didn't pick up. It left that very spill at most two
+// steps earlier, and has passed no bath or other spill since.
+pub proof fn stains_have_a_source(evidence: Evidence, route: [Step], at: Int) {
+  require is_solution(evidence, route) and 0 <= at < route.size
+
+  spec prints = evidence.stretches[route[at].stretch].prints
+  spec source = at - (3 - paws.shade(prints))
+  claim if prints is :stained(substance, _) {
+    source >= 0
+      and route[source].from.name == substance.name
+      and every i in source + 1..=at { paws.is_ordinary(route[i].from) }
+  }
+}
+
+// Nor does it lose a stain early. A spill marks three stretches, unless a bath or a spill comes
+// first.
+pub proof fn stains_last(evidence: Evidence, route: [Step], source: Int, at: Int) {
+  require is_solution(evidence, route) and 0 <= source <= at < min(source + 3, route.size)
+  require route[source].from is :mud | :flour | :paint
+  require every i in source + 1..=at { paws.is_ordinary(route[i].from) }
+
+  spec prints = evidence.stretches[route[at].stretch].prints
+  claim paws.shade(prints) == 3 - (at - source)
+  claim prints is :stained(substance, _) and substance.name == route[source].from.name
 }
 
 // Nobody is blamed for a step while they're still on the way to a solution.

@@ -55,7 +55,17 @@ pub fn verdict_of(route: [Step]) -> Verdict? {
   if cake < bath { :cake_first } else { :bath_first }
 }
 
-pub fn visits(route: [Step], spot: Spot) -> Int { route.count(step => step.to == spot) }
+pub fn visits(route: [Step], spot: Spot) -> Int {
+  claim (result == 0) == every step in route { step.to != spot }
+  claim (result == 1) == any at in 0..route.size { comes_only_at(route, spot, at) }
+
+  route.count(step => step.to == spot)
+}
+
+// Whether the step whose index is `at` arrives at a spot, and no other step does.
+pub spec fn comes_only_at(route: [Step], spot: Spot, at: Int) -> Bool {
+  0 <= at < route.size and every i, step in route { (step.to == spot) == (i == at) }
+}
 
 pub type Mystery {
   pub readonly evidence: Evidence,

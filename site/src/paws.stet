@@ -17,13 +17,16 @@ pub table source_at(spot: Spot) -> Substance? {
 // The prints that lead away from a spot, given those that led to it.
 pub fn leaving(spot: Spot, arriving: Prints) -> Prints {
   // A spill covers whatever was on the paws, and the bath washes them.
-  claim if source_at(spot) is some(substance) { result == :stained(substance, :fresh) }
+  claim if spot == :mud { result == :stained(:mud, :fresh) }
+  claim if spot == :flour { result == :stained(:flour, :fresh) }
+  claim if spot == :paint { result == :stained(:paint, :fresh) }
   claim if spot == :bath { result == :plain }
 
   // Anywhere else a stain is one shade weaker, and never turns into another.
-  spec is_ordinary = source_at(spot) is none and spot != :bath
-  claim if is_ordinary { shade(result) == max(shade(arriving) - 1, 0) }
-  claim if is_ordinary and result is :stained(substance, _) { arriving.substance() == substance }
+  claim if is_ordinary(spot) { shade(result) == max(shade(arriving) - 1, 0) }
+  claim if is_ordinary(spot) and result is :stained(substance, _) {
+    arriving is :stained(carried, _) and carried == substance
+  }
 
   if source_at(spot) is some(substance) { return :stained(substance, :fresh) }
   if spot == :bath { return :plain }
@@ -34,18 +37,17 @@ pub fn leaving(spot: Spot, arriving: Prints) -> Prints {
   }
 }
 
+// Whether the dog can pass a spot without its paws being coated or washed.
+pub spec fn is_ordinary(spot: Spot) -> Bool { spot is not :mud | :flour | :paint | :bath }
+
 // How many stretches a stain has left to mark, counting this one.
-spec fn shade(prints: Prints) -> Int {
+pub spec fn shade(prints: Prints) -> Int {
   match prints {
     :stained(_, :fresh) => 3
     :stained(_, :fading) => 2
     :stained(_, :faint) => 1
     :plain => 0
   }
-}
-
-pub fn Prints.substance(self) -> Substance? {
-  if self is :stained(substance, _) { substance } else { none }
 }
 
 pub fn Prints.label(self) -> Text {
