@@ -1,6 +1,6 @@
 // Turns a level and a number into a case to solve. The same pair always gives the same case.
 import random { Rng }
-import ./clues { Step }
+import ./clues { Overlap, Step }
 import ./curve { Curve }
 import ./geometry { Point }
 import ./levels { Level }
@@ -22,8 +22,19 @@ pub table Dog | label: Str {
 
 pub data Crossing { top: Int, under: Int, point: Point }
 
-// There's a curve for each of the mystery's stretches, and a crossing for each of its overlaps.
-pub data Case { dog: Dog, mystery: Mystery, curves: List<Curve>, crossings: List<Crossing> }
+pub type Case {
+  pub readonly dog: Dog,
+  pub readonly mystery: Mystery,
+  pub readonly curves: List<Curve>,
+  pub readonly crossings: List<Crossing>,
+}
+  // There's a curve for each of the mystery's stretches, and a crossing for each of its overlaps.
+  claim @curves.size == @mystery.evidence.stretches.size
+  claim @crossings.map(overlap_at) == @mystery.evidence.overlaps
+
+fn overlap_at(crossing: Crossing) -> Overlap {
+  Overlap { top: crossing.top, under: crossing.under }
+}
 
 // A step's curve, running the way that the step does.
 pub fn Case.curve_of(self, step: Step) -> Curve {

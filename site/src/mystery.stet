@@ -13,6 +13,8 @@ pub type Walk { pub readonly evidence: Evidence, pub readonly route: List<Step> 
   claim every overlap in @evidence.overlaps { 0 <= overlap.under < overlap.top < @route.size }
 
 pub fn Walk.new() -> Walk {
+  claim result.route.is_empty()
+
   Walk { evidence: Evidence { stretches: [], overlaps: [] }, route: [] }
 }
 
@@ -20,6 +22,13 @@ pub fn Walk.new() -> Walk {
 pub fn Walk.go(edit self, to: Spot, crossed: [Int] = [], is_scuffed: Bool = false) {
   require crossed.all(under => 0 <= under < @route.size)
   claim @route.size == old @route.size + 1 and clues.end_of(@route) == to
+
+  // It leaves one stretch, which points the way that it went, and its overlaps. No clue is lost.
+  spec last = old @route.size
+  claim @route[..last] == old @route and @evidence.stretches[..last] == old @evidence.stretches
+  claim @evidence.stretches[last].to == to and @evidence.stretches[last].is_scuffed == is_scuffed
+  claim @evidence.overlaps
+    == old @evidence.overlaps + crossed.map(under => Overlap { top: last, under })
 
   (from, top) = (clues.end_of(@route), @route.size)
   prints = paws.leaving(from, clues.last_prints(@evidence, @route))
@@ -81,8 +90,19 @@ pub type Mystery {
     if is_solution(@evidence, route) { verdict_of(route) == @verdict }
   }
 
+spec fn is_whole_afternoon(route: [Step]) -> Bool {
+  clues.end_of(route) == :basket and visits(route, :cake) == 1 and visits(route, :bath) == 1
+}
+
+spec fn settles_the_verdict(walk: Walk) -> Bool {
+  every route: List<Step> {
+    if is_solution(walk.evidence, route) { verdict_of(route) == verdict_of(walk.route) }
+  }
+}
+
 // Makes a mystery of a walk, unless it's unfinished or its clues leave the verdict in doubt.
 pub fn Mystery.of(walk: Walk) -> Mystery? {
+  claim (result is not none) == (is_whole_afternoon(walk.route) and settles_the_verdict(walk))
   claim if result is some(it) { it.evidence == walk.evidence and it.real_walk == walk.route }
 
   if clues.end_of(walk.route) != spots.finish { return none }
