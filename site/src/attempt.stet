@@ -13,7 +13,39 @@ pub type Outcome = unfinished | rejected(Objection) | solved(Verdict)
 // What the dog's scent says: the step to take next, or how many steps are worth keeping.
 pub type Hint = onward(Step) | astray(keep: Int)
 
-pub fn Attempt.new(take mystery: Mystery) -> Attempt { Attempt { mystery, route: [] } }
+pub fn Attempt.new(take mystery: Mystery) -> Attempt {
+  claim result.mystery == mystery and result.route.is_empty()
+
+  Attempt { mystery, route: [] }
+}
+
+// Traces a mystery by naming its spots, as far as they follow the tracks.
+pub fn Attempt.through(take mystery: Mystery, places: [Spot]) -> Attempt {
+  claim result.mystery == mystery
+  claim result.route.size <= places.size
+  claim every i, step in result.route { step.to == places[i] }
+
+  // So any solution can be entered, and a saved tracing comes back just as it was.
+  claim every route: List<Step> {
+    if is_stroke(mystery.evidence, route) and route.map(step => step.to) == places {
+      result.route == route
+    }
+  }
+
+  var attempt = Attempt(mystery)
+  for at, spot in places {
+    invariant attempt.route.size == at
+    invariant every route: List<Step> {
+      if is_stroke(attempt.mystery.evidence, route) and route.map(step => step.to) == places {
+        attempt.route == route[..at]
+      }
+    }
+
+    if not attempt.go(spot) { break }
+  }
+
+  attempt
+}
 
 pub fn Attempt.here(self) -> Spot { clues.end_of(@route) }
 
@@ -31,6 +63,14 @@ pub fn Attempt.go(edit self, to: Spot) -> Bool {
   }
 
   claim if not result { @route == old @route }
+  claim @mystery == old @mystery
+
+  // Naming a spot leaves no doubt about the track, so the player gets the one that they meant.
+  claim every step: Step {
+    if solver.is_open(@mystery.evidence, old @route, step) and step.to == to {
+      @route == old @route + [step]
+    }
+  }
 
   step = @open_steps().first_where(it => it.to == to) else return false
   @route.push(step)
@@ -39,14 +79,14 @@ pub fn Attempt.go(edit self, to: Spot) -> Bool {
 
 // Takes back all but the first `count` steps.
 pub fn Attempt.rewind(edit self, count: Size) {
-  claim @route == (old @route)[..min(count, old @route.size)]
+  claim @route == (old @route)[..min(count, old @route.size)] and @mystery == old @mystery
 
   @route.truncate(count)
 }
 
 pub fn Attempt.outcome(self) -> Outcome {
   spec evidence = @mystery.evidence
-  claim (result is :unfinished) == (@here() != spots.finish)
+  claim (result is :unfinished) == (clues.end_of(@route) != :basket)
   claim (result is :solved(_)) == is_solution(evidence, @route)
   claim if result is :solved(verdict) {
     verdict_of(@route) == verdict and verdict_of(@mystery.real_walk) == verdict
@@ -94,7 +134,8 @@ pub fn Attempt.hint(self) -> Hint? {
       and not @can_be_finished(@route[..keep + 1])
   }
 
-  claim if result is none { is_solution(@mystery.evidence, @route) }
+  claim (result is none) == is_solution(@mystery.evidence, @route)
+  claim never panics
 
   nearest = @mystery.solutions.max_by(route => shared_steps(route, @route))
     else panic("the real walk is always a solution")

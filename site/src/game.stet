@@ -55,12 +55,7 @@ task show_in_address {
 
 // The saved steps are traced again one by one, so that damaged notes can't break the rules.
 fn resumed() -> Attempt {
-  var fresh = Attempt(@case.mystery)
-  for spot in @saved.value.notes_on(@id).places {
-    if not fresh.go(spot) { break }
-  }
-
-  fresh
+  Attempt.through(@case.mystery, @saved.value.notes_on(@id).places)
 }
 
 pub fn open(wanted: CaseId) {

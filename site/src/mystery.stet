@@ -90,8 +90,30 @@ pub type Mystery {
     if is_solution(@evidence, route) { verdict_of(route) == @verdict }
   }
 
+  // A player names only the next spot, and is judged on reaching the basket. Neither of those can
+  // keep them from a solution.
+  claim has_no_twin_tracks(@evidence)
+  claim every route: List<Step> {
+    if is_solution(@evidence, route) { comes_only_at(route, :basket, route.size - 1) }
+  }
+
+// Whether no two stretches join the same two spots.
+fn has_no_twin_tracks(evidence: Evidence) -> Bool {
+  claim result == every later, stretch in evidence.stretches {
+    every other in evidence.stretches[..later] { not other.joins(stretch.from, stretch.to) }
+  }
+
+  for later, stretch in evidence.stretches {
+    if evidence.stretches[..later].any(it => it.joins(stretch.from, stretch.to)) { return false }
+  }
+
+  true
+}
+
 spec fn is_whole_afternoon(route: [Step]) -> Bool {
-  clues.end_of(route) == :basket and visits(route, :cake) == 1 and visits(route, :bath) == 1
+  comes_only_at(route, :basket, route.size - 1)
+    and visits(route, :cake) == 1
+    and visits(route, :bath) == 1
 }
 
 spec fn settles_the_verdict(walk: Walk) -> Bool {
@@ -100,14 +122,43 @@ spec fn settles_the_verdict(walk: Walk) -> Bool {
   }
 }
 
-// Makes a mystery of a walk, unless it's unfinished or its clues leave the verdict in doubt.
+// Makes a mystery of a walk, unless it's unfinished, a player couldn't trace it, or its clues leave
+// the verdict in doubt.
 pub fn Mystery.of(walk: Walk) -> Mystery? {
-  claim (result is not none) == (is_whole_afternoon(walk.route) and settles_the_verdict(walk))
+  claim (result is not none)
+    == (is_whole_afternoon(walk.route)
+      and has_no_twin_tracks(walk.evidence)
+      and settles_the_verdict(walk))
   claim if result is some(it) { it.evidence == walk.evidence and it.real_walk == walk.route }
 
-  if clues.end_of(walk.route) != spots.finish { return none }
+  if clues.end_of(walk.route) != spots.finish or visits(walk.route, spots.finish) != 1 {
+    return none
+  }
+
+  if not has_no_twin_tracks(walk.evidence) { return none }
   verdict = try verdict_of(walk.route)
   solutions = solver.solutions(walk.evidence)
   if solutions.any(route => verdict_of(route) != verdict) { return none }
+  prove every route: List<Step> {
+    if is_solution(walk.evidence, route) { comes_only_at(route, :basket, route.size - 1) }
+  } by {
+    basket_comes_last(walk, route)
+  }
+
   Mystery { evidence: walk.evidence, real_walk: walk.route, solutions, verdict }
+}
+
+// Only the walk's last stretch touches the basket, so a route that gets there can't go on.
+proof fn basket_comes_last(walk: Walk, route: [Step]) {
+  require comes_only_at(walk.route, :basket, walk.route.size - 1)
+    and is_solution(walk.evidence, route)
+  claim comes_only_at(route, :basket, route.size - 1)
+
+  prove every i, stretch in walk.evidence.stretches {
+    if stretch.from == :basket or stretch.to == :basket { i == walk.route.size - 1 }
+  } by {
+    prove stretch.joins(walk.route[i].from, walk.route[i].to)
+  }
+
+  prove every i in 1..route.size { route[i - 1].to != :basket }
 }

@@ -32,3 +32,10 @@ test "a walk is no mystery without one bath, one cake and a nap" {
   expect Mystery.of(walk_by([:cake, :bath], false)) is none
   expect Mystery.of(walk_by([:bath, :cake, :cat, :bath, :basket], false)) is none
 }
+
+// The page would judge the first at its third step, and could offer only one of the second's twins.
+test "a walk is no mystery if a player couldn't trace it" {
+  expect Mystery.of(walk_by([:cake, :bath, :basket, :cat, :teddy, :basket], false)) is none
+  expect Mystery.of(walk_by([:cake, :bath, :cat, :teddy, :cat, :basket], false)) is none
+  expect Mystery.of(walk_by([:cake, :bath, :cat, :teddy, :ball, :cat, :basket], false)) is not none
+}
