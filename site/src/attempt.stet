@@ -104,6 +104,10 @@ pub fn Attempt.outcome(self) -> Outcome {
 // The latest point, within the first `count` steps and the one after, at which the clues in sight
 // allowed another way. It's given as the number of steps before it.
 pub fn Attempt.last_turning(self, count: Size) -> Size {
+  spec end = min(count + 1, @route.size)
+  claim result == 0 or (result < end and @is_turning(result))
+  claim every at in result + 1..end { not @is_turning(at) }
+
   for at in reverse 0..min(count + 1, @route.size) {
     if @had_another_way(at) { return at }
   }
@@ -111,8 +115,21 @@ pub fn Attempt.last_turning(self, count: Size) -> Size {
   0
 }
 
-// The basket doesn't count, since it's plain that it comes last.
+// Whether some other step agrees with the clues, in place of the one whose index is `at`. The
+// basket doesn't count, since it's plain that it comes last.
+spec fn Attempt.is_turning(self, at: Int) -> Bool {
+  any step: Step {
+    solver.is_open(@mystery.evidence, @route[..at], step)
+      and step != @route[at]
+      and step.to != :basket
+      and clues.agrees(@mystery.evidence, @route[..at], step)
+  }
+}
+
 fn Attempt.had_another_way(self, at: Size) -> Bool {
+  proved require at < @route.size
+  claim result == @is_turning(at)
+
   (evidence, before) = (@mystery.evidence, @route[..at])
   solver.open_steps(evidence, before).any(step => {
     step != @route[at]
@@ -123,6 +140,43 @@ fn Attempt.had_another_way(self, at: Size) -> Bool {
 
 spec fn Attempt.can_be_finished(self, beginning: [Step]) -> Bool {
   any route in @mystery.solutions { begins_with(route, beginning) }
+}
+
+// Trying again after a rejection takes back the step at fault, and never a step that was right.
+pub proof fn trying_again_is_fair(attempt: Attempt, objection: Objection, good: Size) {
+  require attempt.outcome() == :rejected(objection) and objection.at >= 0
+  require good <= attempt.route.size and attempt.can_be_finished(attempt.route[..good])
+
+  spec kept = attempt.last_turning(objection.at)
+  claim kept < attempt.route.size and agrees_up_to(attempt.mystery.evidence, attempt.route, kept)
+  claim good <= kept
+
+  prove every solution in attempt.mystery.solutions {
+    shared_steps(solution, attempt.route) <= kept
+  } by {
+    spec at = shared_steps(solution, attempt.route)
+    parting_is_a_turning(attempt, solution, at)
+    prove at <= objection.at
+  }
+}
+
+// Where a wrong route parts from a solution, the solution's own step was another way.
+proof fn parting_is_a_turning(attempt: Attempt, solution: [Step], at: Int) {
+  spec evidence = attempt.mystery.evidence
+
+  require is_solution(evidence, solution) and not is_solution(evidence, attempt.route)
+  require attempt.here() == :basket and at == shared_steps(solution, attempt.route)
+
+  claim at < attempt.route.size and at < solution.size and attempt.is_turning(at)
+
+  prove mystery.comes_only_at(solution, :basket, solution.size - 1)
+  prove at < attempt.route.size
+  prove clues.has_walked(solution, attempt.route[at].stretch)
+  prove at < solution.size
+  prove solver.is_open(evidence, attempt.route[..at], solution[at])
+  prove solution[at].stretch != attempt.route[at].stretch
+  prove at < solution.size - 1
+  prove clues.agrees(evidence, attempt.route[..at], solution[at])
 }
 
 // It's none only when there's nothing left to do.
