@@ -1,6 +1,7 @@
 // A player's tracing of one mystery. Every way of playing goes through this type.
 import ./clues { Objection, Step, agrees_up_to, is_solution, is_stroke, is_true_of }
 import ./mystery { Mystery, Verdict, verdict_of }
+import ./parity
 import ./solver { begins_with }
 import ./spots { Spot }
 
@@ -49,7 +50,20 @@ pub fn Attempt.through(take mystery: Mystery, places: [Spot]) -> Attempt {
 
 pub fn Attempt.here(self) -> Spot { clues.end_of(@route) }
 
-pub fn Attempt.open_steps(self) -> List<Step> { solver.open_steps(@mystery.evidence, @route) }
+pub fn Attempt.open_steps(self) -> List<Step> {
+  claim every step: Step {
+    result.has(step) == solver.is_open(@mystery.evidence, @route, step)
+  }
+
+  // However a player turns, they aren't stranded before the basket, where they'd never be judged.
+  claim if @here() != :basket { not result.is_empty() }
+
+  proof if @here() != :basket {
+    parity.has_a_way_on(@mystery.evidence, @mystery.real_walk, @route)
+  }
+
+  solver.open_steps(@mystery.evidence, @route)
+}
 
 // Follows the untraced stretch that leads from here to a spot, if there is one. The clues have no
 // say in this, since reading them is the player's job.
@@ -86,6 +100,8 @@ pub fn Attempt.rewind(edit self, count: Size) {
 
 pub fn Attempt.outcome(self) -> Outcome {
   spec evidence = @mystery.evidence
+  claim never panics
+  claim terminates
   claim (result is :unfinished) == (clues.end_of(@route) != :basket)
   claim (result is :solved(_)) == is_solution(evidence, @route)
   claim if result is :solved(verdict) {
@@ -190,6 +206,7 @@ pub fn Attempt.hint(self) -> Hint? {
 
   claim (result is none) == is_solution(@mystery.evidence, @route)
   claim never panics
+  claim terminates
 
   nearest = @mystery.solutions.max_by(route => shared_steps(route, @route))
     else panic("the real walk is always a solution")
