@@ -28,7 +28,16 @@ pub table bones_for(slips: u8) -> Bones {
   else  => 1
 }
 
+// Nobody gains by a hint or a rejection, however many they've had.
+claim every slips: u8 {
+  every fewer: u8 {
+    if fewer <= slips { bones_for(slips) <= bones_for(fewer) }
+  }
+}
+
 pub fn Notes.slip(edit self) {
+  claim @slips == min(old @slips + 1, 255) and @bones == old @bones and @places == old @places
+
   if @slips < u8.max_value() { @slips += 1 }
 }
 
@@ -36,6 +45,11 @@ pub fn Notes.slip(edit self) {
 pub fn Notes.solve(edit self) {
   claim @bones >= 1
   claim if old @bones > 0 { @bones == old @bones }
+  claim if old @bones == 0 {
+    (@bones == 3) == (@slips == 0) and (@bones == 1) == (@slips > 2)
+  }
+
+  claim @slips == old @slips and @places == old @places
 
   if @bones == 0 { @bones = bones_for(@slips) }
 }
