@@ -1,0 +1,27 @@
+// Reads a track back from the page's markup. `track` is a selector for it.
+import test_tabs { BrowserTab, css }
+import ./curve { Pose }
+import ./geometry { Point }
+
+// Such as "fading mud", or nothing for clean prints.
+pub fn stain_of(tab: BrowserTab, track: Str) -> Text {
+  classes = tab.attribute(css(track), "class") else ""
+  ["fresh", "fading", "faint", "mud", "flour", "paint"].filter(it => classes.contains(it)).join(" ")
+}
+
+// Where each print stands, and the way that it's turned.
+pub fn prints_of(tab: BrowserTab, track: Str) -> List<Pose> {
+  List.filled_by(tab.count(css("{track} use")), index => {
+    transform = tab.attribute(css("{track} use:nth-of-type({index + 1})"), "transform") else ""
+    (place, some(turn)) = transform.cut_text(") rotate(") else panic("the print isn't turned")
+    angle = number_in(turn.replace(")", "")).to_radians()
+    Pose { point: point_in(place.replace("translate(", "")), heading: Point(angle.cos(), angle.sin()) }
+  })
+}
+
+pub fn point_in(text: Str) -> Point {
+  (x, some(y)) = text.cut(' ') else panic("a point has two numbers")
+  Point(number_in(x), number_in(y))
+}
+
+fn number_in(text: Str) -> F64 { text.to_float() else panic("that isn't a number") }
