@@ -9,9 +9,12 @@ or a spot, or choose each turning in the notebook, where 1 to 9 choose, Backspac
 a hint. There are four levels of numbered cases. The address names the open case, so you can send it
 to a friend, and the browser keeps your tracings.
 
-    stet run --watch    # serves it at http://127.0.0.1:8080
-    stet test           # needs Node 22.15 or later, and Chromium
+    stet run --watch       # serves it at http://127.0.0.1:8080
+    stet test --scripts    # needs Node 22.15 or later, and Chromium
     stet prove
+
+The tests in tracks.tests start a small Node program to open their screenshots. Without `--scripts`
+they aren't checked, and `stet test` ends as inconclusive.
 
 It's written in Stet, whose pages are experimental. It has been tried only in Chromium.
 

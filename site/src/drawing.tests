@@ -15,7 +15,10 @@ pub fn prints_of(tab: BrowserTab, track: Str) -> List<Pose> {
     transform = tab.attribute(css("{track} use:nth-of-type({index + 1})"), "transform") else ""
     (place, some(turn)) = transform.cut_text(") rotate(") else panic("the print isn't turned")
     angle = number_in(turn.replace(")", "")).to_radians()
-    Pose { point: point_in(place.replace("translate(", "")), heading: Point(angle.cos(), angle.sin()) }
+    Pose {
+      point: point_in(place.replace("translate(", "")),
+      heading: Point(angle.cos(), angle.sin()),
+    }
   })
 }
 
@@ -24,4 +27,4 @@ pub fn point_in(text: Str) -> Point {
   Point(number_in(x), number_in(y))
 }
 
-fn number_in(text: Str) -> F64 { text.to_float() else panic("that isn't a number") }
+pub fn number_in(text: Str) -> F64 { text.to_float() else panic("that isn't a number") }
