@@ -64,3 +64,15 @@ fn stain_in(print: Photo, speck: Point, pad: [Point], toes: [Point]) -> Text {
   if inks == [ink, "", "", "", ""] { return "faint {ink}" }
   "blotched {inks.join("/")}"
 }
+
+// This takes a photo from a point on the middle of a track, which runs along x. On each side, a
+// track has a dark edge.
+pub fn has_edge(track: Photo, side: F64) -> Bool {
+  is_lined(track, Point(0.0, 13.2 * side), Point(0.0, 14.4 * side))
+}
+
+// Beyond that edge it leaves a strip of floor, with no line or stain of any track that it treads
+// on.
+pub fn has_gap(track: Photo, side: F64) -> Bool {
+  [15.8, 16.8].all(out => 135 < track.color_at(Point(0.0, out * side)).brightness() < 215)
+}

@@ -1,11 +1,11 @@
 // A player has only the picture to go by, so these tests read the clues back from screenshots.
 import test_tabs { BrowserTab, css, open_blank_tab }
-import ./cases { Case, Number }
+import ./cases { Case, Crossing, Number }
 import ./drawing { prints_of }
 import ./floor_plan { position }
 import ./levels { Level }
 import ./photo { Photo, Screenshots }
-import ./reading { ink_of, read_print }
+import ./reading { has_edge, has_gap, ink_of, read_print }
 import ./spots { Spot }
 
 with test_tabs
@@ -75,4 +75,53 @@ test "each spill is the color of the prints that it leaves" {
   for spot in [Spot.mud, :flour, :paint] {
     expect ink_of(board.color_at(position(spot) - Point(32.0, 0.0))) == spot.name
   }
+}
+
+// How a track looks where another crosses it. The one on top keeps both of its edges and the gaps
+// beside them. The other has lost its edges there, and has them again once it's clear.
+fn read_crossing(board: Photo, case: Case, mine: Int, theirs: Int, point: Point) -> Text {
+  (curve, other) = (case.curves[mine], case.curves[theirs])
+  middle = curve.distance_along(point)
+  var whole = 0, broken = 0, beyond = 0
+  for offset in -45..=45 {
+    pose = curve.pose_at(middle + F64(offset))
+    track = board.from(pose.point, pose.heading)
+    for side in [-1.0, 1.0] {
+      place = pose.point + pose.heading.turned() * (15.0 * side)
+      if not is_in_the_open(place, 2.0) or is_near_a_third(case, [mine, theirs], place) { continue }
+      if other.passes_within(place, 15.0) {
+        if has_edge(track, side) and has_gap(track, side) { whole += 1 } else { broken += 1 }
+      } else if has_edge(track, side) and not other.passes_within(place, 20.0) {
+        beyond += 1
+      }
+    }
+  }
+
+  if whole + broken < 20 or beyond == 0 { return "out of sight" }
+  if broken == 0 { "on top" } else if broken > 2 * whole { "underneath" } else { "muddled" }
+}
+
+fn is_near_a_third(case: Case, pair: [Int], point: Point) -> Bool {
+  for index, curve in case.curves {
+    if index > min(pair[0], pair[1]) and not pair.has(index) and curve.passes_within(point, 20.0) {
+      return true
+    }
+  }
+
+  false
+}
+
+fn expect_crossing(board: Photo, case: Case, crossing: Crossing) {
+  Crossing { top, under, point } = crossing
+  expect read_crossing(board, case, top, under, point) == "on top"
+  expect read_crossing(board, case, under, top, point) == "underneath"
+}
+
+test "at every crossing, the later track is plainly on top" {
+  set_time_limit(5m)
+  (level, number) = each(sample_cases)
+  (tab, case) = (open_case(level, number), cases.generate(level, number))
+  board = Photo.of(tab, "crossings-{level.name}-{number}", 2.0).inside(tab, ".board")
+  expect not case.crossings.is_empty()
+  for crossing in case.crossings { expect_crossing(board, case, crossing) }
 }
