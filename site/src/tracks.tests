@@ -5,6 +5,7 @@ import ./drawing { prints_of }
 import ./floor_plan { position }
 import ./levels { Level }
 import ./photo { Photo, Screenshots }
+import ./playing { choose }
 import ./reading { has_edge, has_gap, ink_of, read_print }
 import ./spots { Spot }
 
@@ -124,4 +125,70 @@ test "at every crossing, the later track is plainly on top" {
   board = Photo.of(tab, "crossings-{level.name}-{number}", 2.0).inside(tab, ".board")
   expect not case.crossings.is_empty()
   for crossing in case.crossings { expect_crossing(board, case, crossing) }
+}
+
+test "the clues that are left can still be read beside the yarn, in dark mode too" {
+  set_time_limit(5m)
+  (tab, case) = (open_case(:scamp, 1), cases.generate(:scamp, 1))
+  tab.set_dark_mode(true)
+  choose(tab, case.mystery.real_walk[..8].map(step => step.to.label))
+  tab.hover("Undo")
+  board = Photo.of(tab, "halfway", 2.0).inside(tab, ".board")
+  for index in 8..16 { expect_prints(tab, board, case, index) }
+  expect case.crossings.any(it => it.under < 8 <= it.top)
+  for crossing in case.crossings { expect_crossing(board, case, crossing) }
+}
+
+test "the clues are the same on a phone, where the board is turned" {
+  set_time_limit(5m)
+  (tab, case) = (open_case(:puppy, 1), cases.generate(:puppy, 1))
+  tab.resize(390, 844, pixel_ratio: 4.0)
+  tab.click("To the teddy")
+  tab.click("To the paint")
+  window = Photo.of(tab, "phone", 4.0)
+  board = window.inside(tab, ".board").from(Point(720.0, 0.0), Point(0.0, 1.0))
+  for index in 2..11 { expect_prints(tab, board, case, index) }
+  for crossing in case.crossings { expect_crossing(board, case, crossing) }
+}
+
+test "a rejection shows the crossing that it speaks of, both in the spotlight and close up" {
+  set_time_limit(5m)
+  (tab, case) = (open_case(:puppy, 1), cases.generate(:puppy, 1))
+  choose(tab, ["teddy", "paint", "mud", "cat", "basket"])
+  crossing = case.crossings.first_where(it => it.top == 9 and it.under == 4)
+    else panic("the tracks don't cross")
+  window = Photo.of(tab, "rejection", 2.0)
+  for svg in [".board", ".close-up"] { expect_crossing(window.inside(tab, svg), case, crossing) }
+}
+
+// The right-hand print of a swatch, or the left-hand one if that has been turned round.
+fn read_swatch(swatch: Photo, turn: F64 = 1.0) -> Text {
+  read_print(swatch.from(Point(12.0, 3.0) * turn, Point(1.0, 0.0)))
+}
+
+test "the legend's samples look like their captions, and a stain tints the floor less as it fades" {
+  set_time_limit(5m)
+  tab = open_case(:puppy, 1)
+  window = Photo.of(tab, "legend", 2.0)
+  shades = [1, 2, 3, 4].map(nth => window.inside(tab, ".stains figure:nth-child({nth}) svg"))
+  expect shades.map(it => read_swatch(it).replace(", toes ahead", ""))
+    == ["fresh paint", "fading paint", "faint paint", "clean"]
+  blues = shades.map(it => it.color_at(Point(0.0, 12.0)).b)
+  for index in 1..4 { expect blues[index] < blues[index - 1] - 10 }
+
+  shapes =
+    [1, 2].map(nth => window.inside(tab, ".legend article:last-child figure:nth-child({nth}) svg"))
+  expect shapes.map(it => read_swatch(it)) == ["clean, toes ahead", "clean, scuffed"]
+}
+
+test "the notebook's swatches show each turning's prints, pointing the way that they do from here" {
+  set_time_limit(5m)
+  tab = open_case(:puppy, 1)
+  choose(tab, ["teddy", "paint", "mud"])
+  window = Photo.of(tab, "turnings", 2.0)
+  expect read_swatch(window.inside(tab, ".arrival svg")) == "fresh paint, toes ahead"
+  rows = [1, 2, 3].map(row => window.inside(tab, ".choices li:nth-child({row}) svg"))
+  expect read_swatch(rows[0]) == "fresh mud, toes ahead"
+  expect read_swatch(rows[1], turn: -1.0) == "fresh flour, toes behind"
+  expect read_swatch(rows[2]) == "fresh mud, toes ahead"
 }
