@@ -45,5 +45,7 @@ pub fn Photo.inside(self, tab: BrowserTab, svg: Str) -> Photo {
   box = tab.bounding_box(css(svg))
   view = (tab.attribute(css(svg), "viewBox") else "").split(' ').list().map(number_in)
   scale = box.width / view[2]
-  @from(Point(box.x, box.y) - Point(view[0], view[1]) * scale, Point(scale, 0.0))
+
+  // Chromium draws it from the nearest whole pixel.
+  @from(Point(box.x.round(), box.y.round()) - Point(view[0], view[1]) * scale, Point(scale, 0.0))
 }

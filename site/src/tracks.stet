@@ -1,11 +1,10 @@
 // The paw prints.
 import ./clues { Stretch }
-import ./curve { Curve }
-import ./floor_plan { spot_radius, track_width }
+import ./curve { Curve, Pose }
+import ./floor_plan { track_width }
+import ./gait { footfalls }
 import ./geometry { Point }
 import ./paws { Prints }
-
-const stride = 26.0
 
 // Each shape points right. A stain colors --toes, --pad and --speck, and fades from them in turn.
 pub view PrintShapes() {
@@ -39,21 +38,8 @@ pub fn path_of(curve: Curve) -> Text {
 
 pub fn coordinates(point: Point) -> Text { "{point.x.to_fixed(1)} {point.y.to_fixed(1)}" }
 
-// Where the prints go, left paw and right in turn, as far as `reach` along the curve.
-fn placements(curve: Curve, reach: F64) -> List<Text> {
-  margin = spot_radius + 10.0
-  span = curve.length - 2.0 * margin
-  gaps = (span / stride).to_int_clamped(1, 100)
-  var placements = List<Text>()
-  for index in 0..=gaps {
-    distance = margin + span * F64(index) / F64(gaps)
-    if distance > reach { break }
-    pose = curve.pose_at(distance)
-    point = pose.point + pose.heading.turned() * (if index % 2 == 0 { 3.2 } else { -3.2 })
-    placements.push("translate({coordinates(point)}) rotate({pose.heading.degrees().to_fixed(0)})")
-  }
-
-  placements
+fn placement_of(pose: Pose) -> Text {
+  "translate({coordinates(pose.point)}) rotate({pose.heading.degrees().to_fixed(0)})"
 }
 
 // A track paints the floor again before its prints, and so hides the tracks that it treads on.
@@ -76,8 +62,8 @@ pub view Track(
       <path class="smear" d={@path} stroke-width={track_width - 2.0}/>
     </g>
     <g class.faded={is_faded}>
-      for index, placement in placements(curve, reach) key index {
-        <Print is_scuffed={stretch.is_scuffed} transform={placement}/>
+      for index, pose in footfalls(curve, reach) key index {
+        <Print is_scuffed={stretch.is_scuffed} transform={placement_of(pose)}/>
       }
     </g>
     children()

@@ -78,33 +78,34 @@ test "each spill is the color of the prints that it leaves" {
   }
 }
 
-// How a track looks where another crosses it. The one on top keeps both of its edges and the gaps
-// beside them. The other has lost its edges there, and has them again once it's clear.
+// How a track looks where another crosses it. The one on top keeps both of its edges all the way
+// across, and the gaps beside them. The other's edges stop at those gaps, and go on beyond them.
 fn read_crossing(board: Photo, case: Case, mine: Int, theirs: Int, point: Point) -> Text {
   (curve, other) = (case.curves[mine], case.curves[theirs])
   middle = curve.distance_along(point)
-  var whole = 0, broken = 0, beyond = 0
+  var across = List<Bool>(), in_gaps = List<Bool>(), beyond = List<Bool>()
   for offset in -45..=45 {
     pose = curve.pose_at(middle + F64(offset))
     track = board.from(pose.point, pose.heading)
     for side in [-1.0, 1.0] {
-      place = pose.point + pose.heading.turned() * (15.0 * side)
-      if not is_in_the_open(place, 2.0) or is_near_a_third(case, [mine, theirs], place) { continue }
-      if other.passes_within(place, 15.0) {
-        if has_edge(track, side) and has_gap(track, side) { whole += 1 } else { broken += 1 }
-      } else if has_edge(track, side) and not other.passes_within(place, 20.0) {
-        beyond += 1
-      }
+      edge = pose.point + pose.heading.turned() * (13.8 * side)
+      if not is_in_the_open(edge, 3.0) or is_near_a_third(case, [mine, theirs], edge) { continue }
+      distance = other.distance_to(edge)
+      if distance < 15.0 { across.push(has_edge(track, side) and has_gap(track, side)) }
+      if 15.6 < distance < 16.9 { in_gaps.push(has_edge(track, side)) }
+      if 20.0 < distance < 26.0 { beyond.push(has_edge(track, side)) }
     }
   }
 
-  if whole + broken < 20 or beyond == 0 { return "out of sight" }
-  if broken == 0 { "on top" } else if broken > 2 * whole { "underneath" } else { "muddled" }
+  if across.size < 20 or in_gaps.is_empty() or beyond.is_empty() { return "out of sight" }
+  if beyond.has(false) { return "edgeless" }
+  if not across.has(false) and not in_gaps.has(false) { return "on top" }
+  if across.has(false) and not in_gaps.has(true) { "underneath" } else { "muddled" }
 }
 
 fn is_near_a_third(case: Case, pair: [Int], point: Point) -> Bool {
   for index, curve in case.curves {
-    if index > min(pair[0], pair[1]) and not pair.has(index) and curve.passes_within(point, 20.0) {
+    if index > min(pair[0], pair[1]) and not pair.has(index) and curve.passes_within(point, 21.0) {
       return true
     }
   }
@@ -191,4 +192,22 @@ test "the notebook's swatches show each turning's prints, pointing the way that 
   expect read_swatch(rows[0]) == "fresh mud, toes ahead"
   expect read_swatch(rows[1], turn: -1.0) == "fresh flour, toes behind"
   expect read_swatch(rows[2]) == "fresh mud, toes ahead"
+}
+
+test "a scuff looks the same from either end" {
+  set_time_limit(5m)
+  tab = open_case(:puppy, 1)
+  swatch =
+    Photo.of(tab, "scuff", 2.0).inside(tab, ".legend article:last-child figure:last-child svg")
+  scuff = swatch.from(Point(12.0, 3.0), Point(1.0, 0.0))
+  var marks = List<Point>()
+  for x in -24..=24 {
+    for y in -22..=22 {
+      point = Point(F64(x), F64(y)) / 2.0
+      if scuff.color_at(point).brightness() < 135 { marks.push(point) }
+    }
+  }
+
+  expect marks.size > 200
+  expect marks.all(mark => marks.any(other => (mark + other).length() < 1.2))
 }
