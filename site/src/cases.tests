@@ -3,6 +3,7 @@ import random
 import ./attempt { Attempt }
 import ./clues { Overlap, Step }
 import ./floor_plan { position }
+import ./rebuttal { rebut }
 
 test "a case's picture has just what its evidence has" {
   set_time_limit(120s)
@@ -125,6 +126,37 @@ test "routes through real cases are judged as a plain model judges them" {
       :rejected(objection) => expect first_difference(case, attempt.route) == objection.at
       :solved(_) => expect first_difference(case, attempt.route) is none
       :unfinished => panic("the route has reached the basket")
+    }
+  }
+}
+
+test "whatever the route, a rejection speaks of the tracks at fault, and points at them" {
+  set_time_limit(120s)
+  case = generate(Level.all[each(0..4)], each(5, 6, 7))
+  var rng = random.new(2)
+  for _ in 0..100 {
+    attempt = stray(case, edit rng)
+    :rejected(objection) = attempt.outcome() else continue
+    (route, at) = (attempt.route, objection.at)
+    shown = rebut(case, route, objection)
+    at_fault: List<Int> = match objection.clue {
+      :toes => [route[at].stretch]
+      :stain(_) => [route[at - 1].stretch, route[at].stretch]
+      :overlap(under) => [under, route[at].stretch]
+      :left_over(stretch) => [stretch]
+    }
+
+    // So the ring is on the one track, at the spot where two join, or at their crossing.
+    expect shown.stretches == at_fault
+    expect at_fault.all(it => case.curves[it].distance_to(shown.focus) < 0.1)
+    if route.get(at) is some(step) {
+      expect shown.detail.starts_with("You went from the {step.from.label} to the {step.to.label}")
+    }
+
+    if objection.clue is :stain(carried) {
+      found = case.mystery.evidence.stretches[route[at].stretch].prints
+      expect shown.detail.contains("along {found.label()} prints")
+      expect shown.detail.ends_with("should be {carried.label()}.")
     }
   }
 }

@@ -1,4 +1,6 @@
 import test_tabs { css, open_tab }
+import ./cases
+import ./clues { Stretch }
 import ./playing { choose, heading, solution, traced }
 
 with test_tabs
@@ -53,4 +55,48 @@ test "resting on a turning picks out its track" {
 
 test "the legend shows a stain's shades in order" {
   expect open_tab("/").texts(css(".stains figcaption")) == ["fresh", "fading", "faint", "clean"]
+}
+
+// For someone who can't see the board, these words are the only clues.
+test "at every turning of a scuffed case, the notebook says just what each track shows" {
+  set_time_limit(120s)
+  case = cases.generate(:menace, 8)
+  (evidence, walk) = (case.mystery.evidence, case.mystery.real_walk)
+  tab = open_tab("/?level=menace&case=8")
+  for at, taken in walk {
+    ahead = walk[at..].filter(it => it.from == taken.from or it.to == taken.from)
+    expect tab.count(css(".choices button")) == ahead.size
+    for step in ahead {
+      (stretch, is_onward) = (evidence.stretches[step.stretch], step.from == taken.from)
+      button =
+        ".choices [aria-label='To the {(if is_onward { step.to } else { step.from }).label}']"
+      toes = if stretch.is_scuffed {
+        "scuffed"
+      } else if is_onward {
+        "heading there"
+      } else {
+        "coming back"
+      }
+
+      said = tab.texts(css("{button} small"))[0]
+      expect said.cut('.').0.trim() == "{stretch.prints.label()}, {toes}"
+      expect tab.count(css("{button} [href='#scuff']")) == if stretch.is_scuffed { 2 } else { 0 }
+      turn = tab.attribute(css("{button} .prints > g"), "transform")
+      expect turn == if toes == "coming back" { "rotate(180)" } else { "rotate(0)" }
+      for other, crossed in evidence.stretches {
+        name = words.track_name(crossed)
+        expect said.contains("on top of {name}.")
+          == case.crossings.any(it => it.top == step.stretch and it.under == other)
+        expect said.contains("under {name}.")
+          == case.crossings.any(it => it.top == other and it.under == step.stretch)
+      }
+    }
+
+    choose(tab, [taken.to.label])
+  }
+}
+
+test "a track's name doesn't say which way it was walked" (stretch: Stretch) {
+  expect words.track_name(stretch)
+    == words.track_name(Stretch { ..stretch, from: stretch.to, to: stretch.from })
 }
