@@ -3,6 +3,7 @@ import test_tabs { BrowserTab, css, open_blank_tab }
 import ./cases { Case, Crossing, Number }
 import ./drawing { prints_of }
 import ./floor_plan { position }
+import ./gait { footfalls }
 import ./levels { Level }
 import ./photo { Photo, Screenshots }
 import ./playing { choose }
@@ -69,13 +70,27 @@ test "every print shows its stain, its strength and the way that the dog went" {
   for index in 0..level.stretches { expect_prints(tab, board, case, index) }
 }
 
-test "each spill is the color of the prints that it leaves" {
+test "each spill is the color of the prints that it leaves, and tints the floor between them" {
   set_time_limit(5m)
   tab = open_case(:puppy, 1)
   board = Photo.of(tab, "spills", 2.0).inside(tab, ".board")
   for spot in [Spot.mud, :flour, :paint] {
     expect ink_of(board.color_at(position(spot) - Point(32.0, 0.0))) == spot.name
   }
+
+  // These are a little inside a fresh track's edge, and the floor just outside it.
+  curves = cases.generate(:puppy, 1).curves
+  [paint, mud, flour] = [2, 3, 8].map(index => {
+    print = footfalls(curves[index])[2]
+    pose = curves[index].pose_at(curves[index].distance_along(print.point))
+    track = board.from(pose.point, pose.heading)
+    side = if (print.point - pose.point).dot(pose.heading.turned()) > 0.0 { -1.0 } else { 1.0 }
+    (track.color_at(Point(0.0, 11.0 * side)), track.color_at(Point(0.0, 16.3 * side)))
+  }) else panic("there are three")
+
+  expect paint.0.b > paint.1.b + 40
+  expect mud.0.brightness() < mud.1.brightness() - 25
+  expect flour.0.brightness() > flour.1.brightness() + 25
 }
 
 // How a track looks where another crosses it. The one on top keeps both of its edges all the way
