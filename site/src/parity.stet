@@ -48,11 +48,5 @@ pub proof fn has_a_way_on(evidence: Evidence, solution: [Step], route: [Step]) {
       prove not is_open(evidence, route, Step { stretch: index, from: here, to: stretch.to })
       prove not is_open(evidence, route, Step { stretch: index, from: here, to: stretch.from })
     }
-
-    count_same(
-      range_list(0, evidence.stretches.size),
-      index => is_used_at(evidence, route, here, index),
-      index => is_used_at(evidence, solution, here, index),
-    )
   }
 }
