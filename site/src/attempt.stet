@@ -48,7 +48,11 @@ pub fn Attempt.through(take mystery: Mystery, places: [Spot]) -> Attempt {
   attempt
 }
 
-pub fn Attempt.here(self) -> Spot { clues.end_of(@route) }
+pub fn Attempt.here(self) -> Spot {
+  claim result == clues.end_of(@route)
+
+  clues.end_of(@route)
+}
 
 pub fn Attempt.open_steps(self) -> List<Step> {
   claim every step: Step {
