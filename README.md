@@ -36,29 +36,55 @@ are this page's choices. So is throwing away any walk whose clues would allow bo
 
 ## What's proved
 
-For every case and every tracing, as long as the call returns:
+For every case and every tracing:
 
-- A tracing is always one unbroken line from the doormat, which uses no stretch twice.
+- A tracing is always one unbroken line from the doormat, which uses no stretch twice. Until it
+  reaches the basket, there's always a track to go on by.
 - A tracing is accepted if it's a solution by the first four rules, and only then, whether or not
   it's the real walk.
+- In a solution, every stain was picked up at its own spill at most two steps earlier, and every spill
+  marks three stretches unless a bath or another spill comes first.
 - The clue that a rejection names really does contradict that step, and no earlier step contradicts
   any clue. A step that's on the way to a solution is never blamed.
-- The real walk is always a solution, so no case is impossible.
+- "Try again" goes back to the latest turning, up to the step at fault, where the clues allowed
+  another way that doesn't lead straight to the basket. It keeps no step that a clue contradicts, and
+  takes back none that was on the way to a solution. What it keeps may still hold a wrong turning.
+- The real walk is always a solution. Any solution can be entered by naming its spots, and none
+  reaches the basket before its last step. So no case is impossible.
+- A walk makes a mystery exactly when it comes once each to the cake, the bath and the basket, ends at
+  the basket, joins no two spots twice, and leaves clues that allow just one verdict.
 - Every solution visits the cake once and the bath once, in the same order as the real walk, and
   that order is the verdict.
 - A hint's next step leads to a solution. When a hint says to go back, it names the first step after
-  which no solution was possible.
+  which no solution was possible. Every tracing but a solution has a hint.
+- A case has a curve for each stretch, and a recorded crossing for each overlap that the judge uses.
+- The first solving earns three, two or one bones by the count of hints and rejections, and a later
+  one changes nothing.
 
-The claims and the code share a few one-line helpers, such as which spots are spills and where a
-route ends. Those are only tested.
+Judging a tracing and finding a hint always end, and never panic. The rest holds as long as the call
+returns. The small helpers that the claims share with the code, such as where a route ends, have
+claims of their own.
+
+The proofs stop at plain values. They say nothing of what's drawn, of where a curve or a crossing
+lies, or of whether the page calls the rules at the right times and with the right values.
 
 ## What's only tested
 
-- That the generator finds a case, that it suits its level, and that a number always gives the same
-  one. If a thousand tries give no perfect fit, it takes the nearest.
-- That the picture agrees with the clues: tracks touch only at spots and at recorded crossings, and
-  are drawn in the right order with the right stains and toes.
-- The words and the highlight that explain a rejection, the replay, the diary, the bones and saving.
+- That the generator finds a case, and that it suits its level. If a thousand tries give no perfect
+  fit, it takes the nearest.
+- That a number always gives the same case. Eight cases of each level are pinned, with their dogs,
+  clues and curves, and so are two that take nearly all of the tries, or all. So is a saved casebook.
+- That tracks touch only at spots and at recorded crossings, that later tracks leave each one a print
+  in the clear, and that neither a scuff's shape nor its place tells its direction.
+- That the markup has every layer, stain and print as the dog left it, in three cases of each level,
+  a rejection's close-up and a replay.
+- That the picture shows those clues. For seven cases, which have every kind of print between them,
+  the tests read Chromium's pixels: each uncovered print's stain, strength and toes, and which track
+  is on top at each crossing. They do the same for one case each beside the yarn and on a phone, and
+  read a rejection's crossing, the legend and the notebook's swatches. A redrawn paw or a new color
+  may need new measurements in reading.tests.
+- The notebook's words for each turning, the words and the highlight that explain a rejection, the
+  replay, the diary, counting hints and rejections, and saving.
 - Dragging, tapping, the keys, and the layout on small screens.
 
 The tests also compare the judge with a plain model, on thousands of routes through real cases.
@@ -71,15 +97,16 @@ It's all in site/src.
 
 | Part | Files |
 |-|-|
-| The rules, and their proofs | spots, paws, clues, solver, mystery, attempt |
+| The rules, and their proofs | spots, paws, clues, solver, mystery, parity, attempt |
 | Making a case | geometry, curve, floor_plan, lanes, wander, levels, cases |
 | Words, gestures and timing, as plain functions | words, rebuttal, story, stroke, timeline, casebook |
 | The page's state | game, pen, keys, replay, screen |
-| The board | board, tracks, places, props, scenery, dog, runner, spotlight |
+| The board | board, tracks, gait, places, props, scenery, dog, runner, spotlight |
 | Around the board | app, picker, notebook, hint, ending, legend |
+| The tests' helpers | samples, playing, drawing, photo, reading, host/screenshots.mjs |
 
 Links and saved tracings name a case by its level and number. So any change to the floor plan or the
-generator changes which cases they mean, and a test says so.
+generator changes which cases they mean, and the pinned cases say so.
 
 The page uses Stet's look, icons, tooltips and shortcuts. It leaves out extra/zoomable, since that
 pans when it's dragged and here a drag is the stroke, so a pinch is left to the browser. It leaves out
