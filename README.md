@@ -56,7 +56,7 @@ For every case and every tracing:
 - Every solution visits the cake once and the bath once, in the same order as the real walk, and
   that order is the verdict.
 - A hint's next step leads to a solution. When a hint says to go back, it names the first step after
-  which no solution was possible. Every tracing but a solution has a hint.
+  which no solution was possible. Every unfinished tracing has a hint.
 - A case has a curve for each stretch, and a recorded crossing for each overlap that the judge uses.
 - The first solving earns three, two or one bones by the count of hints and rejections, and a later
   one changes nothing.
