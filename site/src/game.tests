@@ -66,6 +66,14 @@ test "two tabs that take turns both keep their work" {
   expect heading(one) == "At the paint" and heading(other) == "At the flour"
 }
 
+test "a tab that was left open on a case doesn't wipe out the tracing made in another" {
+  (left_open, other) = (open_tab("/"), open_tab("/"))
+  choose(other, solution[..9])
+  left_open.press("1")
+  other.reload()
+  expect heading(other) == "At the cat" and traced(other) == 10
+}
+
 test "a saved tracing is kept only as far as it follows the tracks" {
   tab = open_tab("/")
   choose(tab, solution[..3])
