@@ -17,6 +17,9 @@ pub var id = id_in_address() else @saved.value.latest
 pub var case = cases.generate(@id.level, @id.number)
 pub var attempt = resumed()
 
+// Each move saves the whole tracing, so one that had fallen behind would wipe out newer work.
+tested claim @attempt.route == resumed().route
+
 // A hint lasts until the tracing changes.
 pub var hint: Hint? = none
 

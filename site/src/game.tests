@@ -1,3 +1,4 @@
+import random
 import test_tabs { BrowserTab, css, open_blank_tab, open_tab, wait }
 import ./playing { choose, heading, solution, traced }
 
@@ -72,6 +73,22 @@ test "a tab that was left open on a case doesn't wipe out the tracing made in an
   left_open.press("1")
   other.reload()
   expect heading(other) == "At the cat" and traced(other) == 10
+}
+
+fn standing_of(tab: BrowserTab) -> Text {
+  "{heading(tab)}, {tab.texts(css(".progress span, .trail button")).join(" ")}, {prize(tab)}"
+}
+
+test "moves that are shared between two tabs come to the same as in one" {
+  set_time_limit(120s)
+  (tabs, alone) = ([open_tab("/"), open_tab("/")], open_tab("/", browser: "alone"))
+  var rng = random.new(each(0..3))
+  for _ in 0..30 {
+    key = rng.choice(["1", "1", "2", "2", "3", "backspace"]) else panic("there are keys")
+    tabs[rng.below(2)].press(key)
+    alone.press(key)
+    for tab in tabs { expect standing_of(tab) == standing_of(alone) }
+  }
 }
 
 test "a saved tracing is kept only as far as it follows the tracks" {
