@@ -7,7 +7,7 @@ and tells you whether the cake fell before or after the bath.
 Drag from the doormat along the prints to the basket, and drag back to undo. You can also tap a track
 or a spot, or choose each turning in the notebook, where 1 to 9 choose, Backspace undoes and H gives
 a hint. There are four levels of numbered cases. The address names the open case, so you can send it
-to a friend, and the browser keeps your tracings.
+to a friend, and the browser keeps your tracings. Two tabs on one case share its tracing.
 
     stet run --watch       # serves it at http://127.0.0.1:8080
     stet test --scripts    # needs Node 22.15 or later, and Chromium
@@ -84,7 +84,7 @@ lies, or of whether the page calls the rules at the right times and with the rig
   read a rejection's crossing, the legend and the notebook's swatches. A redrawn paw or a new color
   may need new measurements in reading.tests.
 - The notebook's words for each turning, the words and the highlight that explain a rejection, the
-  replay, the diary, counting hints and rejections, and saving.
+  replay, the diary, counting hints and rejections, and saving, from one tab or two.
 - Dragging, tapping, the keys, and the layout on small screens.
 
 The tests also compare the judge with a plain model, on thousands of routes through real cases.

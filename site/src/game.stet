@@ -10,7 +10,7 @@ import ./rebuttal { rebut }
 import ./replay
 import ./spots { Spot }
 
-live saved = storage.slot("casebook", Casebook {})
+live saved = storage.slot("casebook", Casebook {}, on.outside_change: catch_up())
 pub live book = @saved.value
 
 pub var id = id_in_address() else @saved.value.latest
@@ -59,6 +59,24 @@ task show_in_address {
 // The saved steps are traced again one by one, so that damaged notes can't break the rules.
 fn resumed() -> Attempt {
   Attempt.through(@case.mystery, @saved.value.notes_on(@id).places)
+}
+
+// Another tab may have this case open too.
+fn catch_up() {
+  newest = resumed()
+  if newest.route == @attempt.route { return }
+  replay.stop()
+  @hint = none
+  @considered = none
+  @attempt = newest
+}
+
+// A tab that's frozen, or waiting behind the Back button, isn't told of other tabs' saves.
+task read_again_when_shown {
+  loop {
+    await Window.wait_for(["visibilitychange", "pageshow"])
+    @saved.read_again()
+  }
 }
 
 pub fn open(wanted: CaseId) {

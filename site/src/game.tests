@@ -91,6 +91,37 @@ test "moves that are shared between two tabs come to the same as in one" {
   }
 }
 
+test "a hint or a replay ends when another tab changes its tracing, and only then" {
+  set_time_limit(120s)
+  (one, other) = (open_tab("/"), open_tab("/"))
+  choose(one, ["teddy", "bath", "cake"])
+  one.click("Hint")
+  other.click("Following case")
+  choose(other, ["flour"])
+  expect one.count(css(".hint")) == 1 and heading(one) == "At the cake"
+  other.click("Previous case")
+  other.click("Start over")
+  expect one.count(css(".hint")) == 0 and traced(one) == 0
+
+  choose(one, solution)
+  expect one.count(css(".runner")) == 1
+  other.click("Start over")
+  expect one.count(css(".runner")) == 0 and traced(one) == 0
+}
+
+test "a tab that slept through another's moves catches up when it's shown" {
+  tab = open_tab("/")
+  tab.hide()
+  tab.store(
+    :local,
+    "casebook",
+    `{"notes":{"puppy-1":{"places":["teddy","paint"]}}}`,
+    is_heard: false,
+  )
+  tab.show()
+  expect heading(tab) == "At the paint"
+}
+
 test "a saved tracing is kept only as far as it follows the tracks" {
   tab = open_tab("/")
   choose(tab, solution[..3])
