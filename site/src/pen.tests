@@ -133,3 +133,18 @@ test "the yarn in hand starts from here, even against the toes" {
   point_at(tab, along(4, 0.8))
   expect (tab.attribute(css(".lead path:first-child"), "d") else "").starts_with("M548.0 530.0")
 }
+
+fn shaky_tap(tab: BrowserTab, down: Point, up: Point) {
+  point_at(tab, down)
+  tab.pointer_down()
+  point_at(tab, up)
+  tab.pointer_up()
+}
+
+test "a tap that slips off the edge of a spot doesn't go on to the basket" {
+  set_time_limit(120s)
+  tab = open_tab("/?level=menace&case=1")
+  to_basket = cases.generate(:menace, 1).curves[22]
+  shaky_tap(tab, to_basket.pose_at(45.0).point, to_basket.pose_at(48.0).point)
+  expect heading(tab) == "At the flour" and tab.name_of(css(".prize")) == "3 bones to earn"
+}
