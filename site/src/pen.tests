@@ -148,3 +148,27 @@ test "a tap that slips off the edge of a spot doesn't go on to the basket" {
   shaky_tap(tab, to_basket.pose_at(45.0).point, to_basket.pose_at(48.0).point)
   expect heading(tab) == "At the flour" and tab.name_of(css(".prize")) == "3 bones to earn"
 }
+
+// Puts the first case's tracing back to these spots.
+fn restore(tab: BrowserTab, places: [Spot]) {
+  names = places.map(spot => "\"{spot.name}\"").join(",")
+  tab.store(:local, "casebook", `{"notes":{"puppy-1":{"places":[` + names + "]}}}")
+}
+
+// Tracks meet the spots ahead, behind and in hand at these edges, where a shake matters most.
+test "a tap does what it would with a steady hand, whichever way the hand shakes" {
+  set_time_limit(120s)
+  tab = open_tab("/")
+  curve = cases.generate(:puppy, 1).curves[each(1, 2, 3, 4, 8, 9)]
+  for way in [curve, curve.reversed()] {
+    (inside, outside) = (way.pose_at(41.0).point, way.pose_at(52.0).point)
+    for (down, up) in [(inside, outside), (outside, inside)] {
+      restore(tab, [:teddy, :paint, :mud])
+      tap(tab, down)
+      steady = heading(tab)
+      restore(tab, [:teddy, :paint, :mud])
+      shaky_tap(tab, down, up)
+      expect heading(tab) == steady and 2 <= traced(tab) <= 4
+    }
+  }
+}
