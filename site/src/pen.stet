@@ -35,6 +35,9 @@ pub fn put_down(pointer: Int, point: Point) {
 pub fn move(pointer: Int, point: Point) {
   if edit @press is some(press) and press.pointer == pointer {
     if press.start.distance_to(point) > tap_slack { press.has_moved = true }
+
+    // A tap means what it landed on, however the hand shakes.
+    if not press.has_moved { return }
   } else {
     return
   }
