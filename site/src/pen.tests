@@ -172,3 +172,29 @@ test "a tap does what it would with a steady hand, whichever way the hand shakes
     }
   }
 }
+
+fn touch_screen_at(address: Str) -> BrowserTab {
+  tab = open_blank_tab(browser: "touch")
+  tab.add_touch_screen()
+  tab.visit(address)
+  tab
+}
+
+// The fingers come down one after the other, and move apart.
+fn pinch(tab: BrowserTab, first: Point, second: Point) {
+  apart = (second - first).unit() * 30.0
+  tab.finger_down(board, first.x, first.y)
+  tab.finger_down(board, second.x, second.y, finger: 2)
+  tab.finger_move(board, second.x + apart.x, second.y + apart.y, finger: 2)
+  tab.finger_move(board, first.x - apart.x, first.y - apart.y)
+  tab.finger_up(finger: 2)
+  tab.finger_up()
+}
+
+test "a pinch that begins on the basket doesn't hand the route in" {
+  set_time_limit(120s)
+  tab = touch_screen_at("/?level=menace&case=1")
+  tab.click("To the flour")
+  pinch(tab, position(:basket), position(:cat))
+  expect heading(tab) == "At the flour" and tab.name_of(css(".prize")) == "3 bones to earn"
+}
