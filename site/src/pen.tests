@@ -198,3 +198,22 @@ test "a pinch that begins on the basket doesn't hand the route in" {
   pinch(tab, position(:basket), position(:cat))
   expect heading(tab) == "At the flour" and tab.name_of(css(".prize")) == "3 bones to earn"
 }
+
+// The tracing has the basket ahead of it, or a turning, or has been rejected at the mud.
+test "a pinch changes nothing, wherever either finger lands" {
+  set_time_limit(120s)
+  tab = touch_screen_at("/")
+  short_cut: List<Spot> = [:teddy, :paint, :mud, :cat, :basket]
+  restore(tab, short_cut[..each(3, 4, 5)])
+  (before, bare_floor) = (tab.stored(:local, "casebook"), Point(300.0, 560.0))
+  landings = short_cut[1..].map(position) + [along(3, 0.7), along(10, 0.7)]
+  for landing in landings {
+    pinch(tab, landing, bare_floor)
+    pinch(tab, bare_floor, landing)
+    expect tab.stored(:local, "casebook") == before
+  }
+
+  // And the board still answers to one finger.
+  tab.tap(css(".board .spot.mud"))
+  expect heading(tab) == "At the mud"
+}
