@@ -85,7 +85,7 @@ lies, or of whether the page calls the rules at the right times and with the rig
   may need new measurements in reading.tests.
 - The notebook's words for each turning, the words and the highlight that explain a rejection, the
   replay, the diary, counting hints and rejections, and saving, from one tab or two.
-- Dragging, tapping, the keys, and the layout on small screens.
+- Dragging, tapping, pinching, the keys, and the layout on small screens.
 
 The tests also compare the judge with a plain model, on thousands of routes through real cases.
 

@@ -7,7 +7,10 @@ import ./stroke { Aim, Lead, aim_at }
 // A press that moves less than this is a tap.
 const tap_slack = 14.0
 
-data Press { pointer: Int, start: Point, has_moved: Bool = false }
+// A press may be the first finger of a pinch, so it does nothing until it's lifted or dragged.
+type Gesture = undecided | drawing | ignored
+
+data Press { pointer: Int, start: Point, gesture: Gesture = :undecided }
 
 var press: Press? = none
 
@@ -17,31 +20,40 @@ pub var lead: Lead? = none
 fn aim(point: Point) -> Aim { aim_at(game.case, game.attempt, point) }
 
 pub fn put_down(pointer: Int, point: Point) {
-  if @press is some(other) and other.pointer != pointer { return }
-
-  // After a rejection, the yarn can be picked up where it stops.
-  if game.objection is not none {
-    if stroke.spot_at(point) != clues.end_of(game.standing) { return }
-    game.rewind(game.standing.size)
+  if @press is some(other) and other.pointer != pointer {
+    @lead = none
+    return settle(:ignored)
   }
 
-  if game.outcome != :unfinished { return }
-  if aim(point) is :elsewhere(_) | :nothing { return point_out_the_end() }
-  point_out_the_end.stop()
   @press = Press { pointer, start: point }
-  follow(point)
 }
 
 pub fn move(pointer: Int, point: Point) {
-  if edit @press is some(press) and press.pointer == pointer {
-    if press.start.distance_to(point) > tap_slack { press.has_moved = true }
+  held = @press else return
+  if held.pointer != pointer { return }
+  if held.gesture == :undecided and held.start.distance_to(point) > tap_slack { begin(held.start) }
+  if @press?.gesture == :drawing { follow(point) }
+}
 
-    // A tap means what it landed on, however the hand shakes.
-    if not press.has_moved { return }
-  } else {
-    return
+fn settle(gesture: Gesture) {
+  if edit @press is some(press) { press.gesture = gesture }
+}
+
+// Acts on the point where a tap or a drag came down.
+fn begin(point: Point) {
+  // After a rejection, the yarn can be picked up where it stops.
+  if game.objection is not none and stroke.spot_at(point) == clues.end_of(game.standing) {
+    game.rewind(game.standing.size)
   }
 
+  if game.outcome != :unfinished { return settle(:ignored) }
+  if aim(point) is :elsewhere(_) | :nothing {
+    point_out_the_end()
+    return settle(:ignored)
+  }
+
+  point_out_the_end.stop()
+  settle(:drawing)
   follow(point)
 }
 
@@ -60,8 +72,10 @@ fn follow(point: Point) {
 
 // A track is traced by a tap on it, or by letting go more than halfway along it.
 pub fn lift(pointer: Int) {
-  if @press?.pointer != pointer { return }
-  is_tap = @press?.has_moved == false
+  held = @press else return
+  if held.pointer != pointer { return }
+  is_tap = held.gesture == :undecided
+  if is_tap { begin(held.start) }
   if @lead is some(lead) and lead.step.from == game.attempt.here() {
     if is_tap or lead.reach > lead.length / 2.0 { game.go(lead.step.to) }
   }

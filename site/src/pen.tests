@@ -214,6 +214,7 @@ test "a pinch changes nothing, wherever either finger lands" {
   }
 
   // And the board still answers to one finger.
-  tab.tap(css(".board .spot.mud"))
+  tab.finger_down(board, position(:mud).x, position(:mud).y)
+  tab.finger_up()
   expect heading(tab) == "At the mud"
 }
