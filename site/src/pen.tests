@@ -218,3 +218,17 @@ test "a pinch changes nothing, wherever either finger lands" {
   tab.finger_up()
   expect heading(tab) == "At the mud"
 }
+
+fn finger_drag(tab: BrowserTab, points: [Point]) {
+  tab.finger_down(board, points[0].x, points[0].y)
+  for point in points[1..] { tab.finger_move(board, point.x, point.y) }
+  tab.finger_up()
+}
+
+test "a finger can pick up the yarn after a rejection, and draw on" {
+  set_time_limit(120s)
+  tab = touch_screen_at("/")
+  restore(tab, [:teddy, :paint, :mud, :cat, :basket])
+  finger_drag(tab, [position(:mud), position(:tulips)])
+  expect heading(tab) == "At the tulips" and traced(tab) == 4
+}
