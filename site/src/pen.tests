@@ -1,7 +1,7 @@
 import test_tabs { BrowserTab, css, open_blank_tab, open_tab, wait }
 import ./cases
 import ./floor_plan { position }
-import ./playing { heading, traced }
+import ./playing { choose, heading, traced }
 import ./spots { Spot }
 
 with test_tabs
@@ -231,4 +231,44 @@ test "a finger can pick up the yarn after a rejection, and draw on" {
   restore(tab, [:teddy, :paint, :mud, :cat, :basket])
   finger_drag(tab, [position(:mud), position(:tulips)])
   expect heading(tab) == "At the tulips" and traced(tab) == 4
+}
+
+// Where a spot is on the board of a phone that's held upright.
+fn turned(spot: Spot) -> Point {
+  Point(floor_plan.height - position(spot).y, position(spot).x)
+}
+
+fn phone_after(level: Str, places: [Text]) -> BrowserTab {
+  tab = touch_screen_at("/?level={level}&case=1")
+  choose(tab, places)
+  tab.resize(390, 664)
+  tab.scroll_by(css("body"), 0.0, -2000.0)
+  tab
+}
+
+// A level, a tracing of its first case, where the yarn then stops, and a spot to go on to. The last
+// four are rejected: for the toes, a stain, an overlap, and a stretch that's left over.
+const yarn_ends: List<(Text, List<Text>, Spot, Spot)> = [
+  ("puppy", [], :doormat, :teddy),
+  ("puppy", ["teddy", "paint"], :paint, :mud),
+  ("puppy", ["teddy", "tulips", "mud", "cat", "basket"], :teddy, :paint),
+  ("puppy", ["teddy", "bath", "cake", "flour", "mud", "cat", "basket"], :teddy, :paint),
+  ("puppy", ["teddy", "paint", "mud", "cat", "basket"], :mud, :tulips),
+  ("menace", ["flour", "basket"], :flour, :paint),
+]
+
+test "wherever the yarn stops, a finger on a phone draws on from there, and doesn't scroll" {
+  set_time_limit(120s)
+  (level, places, from, to) = yarn_ends[each(0..6)]
+  tab = phone_after(level, places)
+  top = tab.bounding_box(board).y
+  finger_drag(tab, [turned(from), turned(to)])
+  expect heading(tab) == "At the {to.label}" and tab.bounding_box(board).y == top
+}
+
+test "anywhere else on a rejected board, a finger scrolls down to the reason" {
+  set_time_limit(120s)
+  tab = phone_after("puppy", ["teddy", "paint", "mud", "cat", "basket"])
+  finger_drag(tab, [turned(:ball), turned(:slippers)])
+  expect tab.bounding_box(board).y < 0.0 and heading(tab) == "That track came later"
 }
