@@ -1,3 +1,7 @@
 .board { display: block; width: 100%; user-select: none; -webkit-user-select: none; }
-.open { cursor: crosshair; touch-action: pinch-zoom; }
+.open, .yarn-end { cursor: crosshair; touch-action: pinch-zoom; }
+
+/* Chromium ignores touch-action on a shape that's inline. */
+.yarn-end { display: block; fill: transparent; }
+
 .considered { fill: none; stroke: #ffe45c; stroke-width: 27; opacity: 0.45; }

@@ -1,5 +1,6 @@
 // The picture that the game is played on.
 import ./clues
+import ./floor_plan { position }
 import ./game
 import ./pen
 import ./places { Here, Places, Signpost }
@@ -8,6 +9,7 @@ import ./runner { Runner, TracksSoFar }
 import ./scenery { Ground, GroundPatterns, Scenery }
 import ./screen
 import ./spotlight { Spotlight }
+import ./stroke { spot_reach }
 import ./tracks { PrintShapes, Track, Yarn, path_of }
 
 pub view Board() {
@@ -31,9 +33,19 @@ pub view Board() {
       <Places/>
       if replay.frame is some(frame) { <Runner frame={frame}/> }
       <Signpost/>
-      if game.rebuttal is some(rebuttal) { <Spotlight rebuttal={rebuttal}/> }
+      if game.rebuttal is some(rebuttal) {
+        <Spotlight rebuttal={rebuttal}/>
+        <YarnEnd/>
+      }
     </g>
   </svg>
+}
+
+// A finger on a rejected board scrolls the page, except here, where it picks up the yarn.
+view YarnEnd() {
+  end = position(clues.end_of(game.standing))
+
+  <circle class="yarn-end" cx={end.x} cy={end.y} r={spot_reach}/>
 }
 
 // The stretches are in the order that they were walked, so each is painted over the earlier ones.

@@ -254,7 +254,7 @@ const yarn_ends: List<(Text, List<Text>, Spot, Spot)> = [
   ("puppy", ["teddy", "tulips", "mud", "cat", "basket"], :teddy, :paint),
   ("puppy", ["teddy", "bath", "cake", "flour", "mud", "cat", "basket"], :teddy, :paint),
   ("puppy", ["teddy", "paint", "mud", "cat", "basket"], :mud, :tulips),
-  ("menace", ["flour", "basket"], :flour, :paint),
+  ("menace", ["flour", "basket"], :flour, :cat),
 ]
 
 test "wherever the yarn stops, a finger on a phone draws on from there, and doesn't scroll" {

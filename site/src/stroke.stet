@@ -7,7 +7,7 @@ import ./geometry { Point }
 import ./spots { Spot }
 
 // Both are a little more than is drawn, since a finger isn't exact.
-const spot_reach = spot_radius + 8.0
+pub const spot_reach = spot_radius + 8.0
 const track_reach = track_width
 
 // A step that has been begun: the pointer is `reach` along its track, which is `length` long.
