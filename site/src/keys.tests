@@ -1,4 +1,4 @@
-import test_tabs { css, open_tab }
+import test_tabs { BrowserTab, css, open_tab, wait }
 import ./playing { heading, traced }
 
 with test_tabs
@@ -23,4 +23,21 @@ test "a number key that's held down takes just one turning" {
   tab.key_down("1")
   tab.key_repeat("1")
   expect traced(tab) == 1
+}
+
+// The tooltips that show as the Tab key goes once round the page.
+fn tips_by_tab(tab: BrowserTab) -> List<Text> {
+  var tips = List<Text>()
+  for _ in 0..=tab.count(css("button, [tabindex]")) {
+    tab.press("tab")
+    wait(1s)
+    tips.append(tab.texts(css("[role=tooltip]")))
+  }
+
+  tips
+}
+
+test "the keyboard can find out that a rejection costs bones" {
+  set_time_limit(120s)
+  expect tips_by_tab(open_tab("/")).has("3 bones to earn. Hints and rejected routes cost bones.")
 }
