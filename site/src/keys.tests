@@ -41,3 +41,16 @@ test "the keyboard can find out that a rejection costs bones" {
   set_time_limit(120s)
   expect tips_by_tab(open_tab("/")).has("3 bones to earn. Hints and rejected routes cost bones.")
 }
+
+test "whatever has a tooltip can be reached by the keyboard, at every stage of a case" {
+  set_time_limit(120s)
+  tab = open_tab("/")
+  stages: List<List<Text>> = [
+    ["teddy"],
+    ["teddy", "paint", "mud", "cat", "basket"],
+    playing.solution,
+  ]
+  playing.choose(tab, stages[each(0..3)])
+  expect tab.count(css("[data-tip]")) > 0
+  expect tab.count(css("[data-tip]:not(button, [tabindex='0'])")) == 0
+}
