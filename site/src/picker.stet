@@ -39,6 +39,7 @@ pub view Picker() {
     <span
       class="total"
       role="img"
+      tabindex="0"
       aria-label="{game.book.bones().with_noun("bone", "bones")} in all"
       data-tip="Bones earned"
     >
@@ -57,6 +58,7 @@ pub view Prize() {
     class="prize"
     class.earned={@is_earned}
     role="img"
+    tabindex="0"
     aria-label={@label}
     data-tip="{@label}. Hints and rejected routes cost bones."
   >
