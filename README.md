@@ -18,6 +18,21 @@ they aren't checked, and `stet test` ends as inconclusive.
 
 It's written in Stet, whose pages are experimental. It has been tried only in Chromium.
 
+## Questions for the owner
+
+The brief doesn't settle these.
+
+- **Should "Try again" go back to the first wrong turning?** It goes to the latest turning, where
+  every way on may already be wrong, and it then keeps sending the player there. In Scamp 68, that
+  happens at the teddy after flour, cat, mud, slippers, bath and teddy. A hint gets them out. Going
+  further back would end the loop, but every rejection would then give away what a hint does.
+- **Should going back be undoable?** Start over, Try again and the list of spots drop the later steps
+  at once and for good, even in a solved case, which keeps only its bones.
+- **Should a hint be kept?** A reload or a visit to another case clears it, and asking again at the
+  same step counts as another hint.
+- **May the browser's inspector spoil a case?** The tracks are painted in the order that they were
+  walked. Shuffling those that don't cross would hide that, though a saved score can be edited anyway.
+
 ## The rules
 
 - A solution runs from the doormat to the basket, and uses every stretch of track exactly once.
@@ -71,7 +86,7 @@ lies, or of whether the page calls the rules at the right times and with the rig
 ## What's only tested
 
 - That the generator finds a case, and that it suits its level. If a thousand tries give no perfect
-  fit, it takes the nearest.
+  fit, it takes the nearest, and the page stands still for a few seconds meanwhile.
 - That a number always gives the same case. Eight cases of each level are pinned, with their dogs,
   clues and curves, and so are two that take nearly all of the tries, or all. So is a saved casebook.
 - That tracks touch only at spots and at recorded crossings, that later tracks leave each one a print
@@ -85,11 +100,12 @@ lies, or of whether the page calls the rules at the right times and with the rig
   may need new measurements in reading.tests.
 - The notebook's words for each turning, the words and the highlight that explain a rejection, the
   replay, the diary, counting hints and rejections, and saving, from one tab or two.
-- Dragging, tapping, pinching, the keys, and the layout on small screens.
+- That the ending speaks of another route only when there is one. The proof that every solution is
+  found doesn't say that each is counted once.
+- Dragging, tapping, pinching, the keys, the keyboard's way to each tooltip, and the layout on
+  small screens.
 
 The tests also compare the judge with a plain model, on thousands of routes through real cases.
-
-The tracks are painted in the order that they were walked, so the browser's inspector can spoil a case.
 
 ## The code
 
