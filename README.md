@@ -16,22 +16,8 @@ to a friend, and the browser keeps your tracings. Two tabs on one case share its
 The tests in tracks.tests start a small Node program to open their screenshots. Without `--scripts`
 they aren't checked, and `stet test` ends as inconclusive.
 
-It's written in Stet, whose pages are experimental. It has been tried only in Chromium.
-
-## Questions for the owner
-
-The brief doesn't settle these.
-
-- **Should "Try again" go back to the first wrong turning?** It goes to the latest turning, where
-  every way on may already be wrong, and it then keeps sending the player there. In Scamp 68, that
-  happens at the teddy after flour, cat, mud, slippers, bath and teddy. A hint gets them out. Going
-  further back would end the loop, but every rejection would then give away what a hint does.
-- **Should going back be undoable?** Start over, Try again and the list of spots drop the later steps
-  at once and for good, even in a solved case, which keeps only its bones.
-- **Should a hint be kept?** A reload or a visit to another case clears it, and asking again at the
-  same step counts as another hint.
-- **May the browser's inspector spoil a case?** The tracks are painted in the order that they were
-  walked. Shuffling those that don't cross would hide that, though a saved score can be edited anyway.
+It's written in Stet, whose pages are experimental. It has been tried only in Chromium. The browser's
+inspector can spoil a case, since the tracks are painted in the order that they were walked.
 
 ## The rules
 
@@ -43,8 +29,19 @@ The brief doesn't settle these.
 - All of a case's clues come from one generated walk, and any route that fits them is accepted.
 - A route is judged when it reaches the basket. A rejected one is shown the clue that contradicts its
   earliest step, or else a stretch that it missed.
+- "Try again" goes back to the first wrong turning: it keeps the longest beginning of the route that
+  any solution shares. If that turning comes before the step that's blamed, or before the last step
+  of a route that only missed a stretch, the rejection names it too.
+- A rejection's words and "Try again" come into view by themselves, with the marked place or its
+  close-up. Nothing moves under a finger that's still down.
 - A case is worth three bones. One or two hints or rejections leave two, and more leave one. Only the
-  first solving counts.
+  first solving counts. The page says what costs bones before the first move.
+- Within a case, a hint counts once for each tracing at which it's asked, and a rejection once for
+  each route. The same spots in the same order are the same tracing, in any tab and on any visit.
+- When Start over, Try again, "Go back there" or the list of spots drops steps, "Put it back" restores
+  the tracing as it was, and never changes the bones. The offer is for the latest drop, and ends when
+  the tracing changes in any tab, another case is opened, or the page is reloaded. Undo and dragging
+  back make no offer.
 
 The brief leaves the toes, the scuffs, the length of a stain, the hints and the bones open, so those
 are this page's choices. So is throwing away any walk whose clues would allow both verdicts.
