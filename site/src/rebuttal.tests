@@ -74,3 +74,48 @@ test "when the step at fault was the only way on, trying again goes back to a re
   tab.click("Try again from the mud")
   expect traced(tab) == 3
 }
+
+fn words_of(tab: BrowserTab) -> List<Text> { tab.texts(css("[role=alert] p")) }
+
+const astray_at_the_mud: List<Text> = ["flour", "cat", "mud", "slippers", "bath", "teddy"]
+
+test "trying again goes back past a turning from which no way works" {
+  set_time_limit(120s)
+  tab = open_tab("/?level=scamp&case=68")
+  choose(tab, astray_at_the_mud + ["slippers", "cake", "food bowl", "basket"])
+  expect heading(tab) == "It isn't nap time yet"
+  expect tab.texts(css(".entry button")) == ["Try again from the mud"]
+  expect words_of(tab)[1..]
+    == ["No route can be finished after step 4, from the mud to the slippers."]
+  tab.click("Try again from the mud")
+  expect tab.texts(css(".trail button")) == ["doormat", "flour", "cat", "mud"]
+}
+
+test "a rejection names the first clue, and then the wrong turning that came before it" {
+  set_time_limit(120s)
+  tab = open_tab("/?level=scamp&case=68")
+  choose(tab, astray_at_the_mud)
+  choose(tab, ["paint", "ball", "teddy", "slippers", "cake", "food bowl", "basket"])
+  expect heading(tab) == "That track came later"
+  expect words_of(tab)[0] == "The first problem is at step 8"
+  expect words_of(tab)[2..]
+    == ["No route can be finished after step 4, from the mud to the slippers."]
+  tab.click("Try again from the mud")
+  expect tab.texts(css(".trail button")) == ["doormat", "flour", "cat", "mud"]
+}
+
+test "trying again keeps what the route shares with either of two solutions" {
+  set_time_limit(120s)
+  endings: List<(List<Text>, Int)> = [
+    (["cat", "basket"], 16),
+    (["ball", "bone", "cat", "basket"], 18),
+  ]
+  (ending, kept) = endings[each(0, 1)]
+  tab = open_tab("/?level=menace&case=7")
+  choose(tab, ["flour", "mud", "paint", "gnome", "ball", "tulips", "bone", "mud", "teddy"])
+  choose(tab, ["flour", "cat", "teddy", "laundry", "bath", "slippers"])
+  choose(tab, ending)
+  expect words_of(tab).size > 0 and not words_of(tab).any(it => it.contains("No route"))
+  tab.click("Try again from the cat")
+  expect heading(tab) == "At the cat" and traced(tab) == kept
+}
