@@ -163,6 +163,7 @@ spec fn Attempt.can_be_finished(self, beginning: [Step]) -> Bool {
 }
 
 // Trying again after a rejection takes back the step at fault, and never a step that was right.
+// What it keeps can always be finished.
 pub proof fn trying_again_is_fair(attempt: Attempt, objection: Objection, good: Size) {
   require attempt.outcome() == :rejected(objection) and objection.at >= 0
   require good <= attempt.route.size and attempt.can_be_finished(attempt.route[..good])
@@ -170,6 +171,7 @@ pub proof fn trying_again_is_fair(attempt: Attempt, objection: Objection, good: 
   spec kept = attempt.last_turning(objection.at)
   claim kept < attempt.route.size and agrees_up_to(attempt.mystery.evidence, attempt.route, kept)
   claim good <= kept
+  claim attempt.can_be_finished(attempt.route[..kept])
 
   prove every solution in attempt.mystery.solutions {
     shared_steps(solution, attempt.route) <= kept
