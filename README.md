@@ -58,9 +58,8 @@ For every case and every tracing:
   marks three stretches unless a bath or another spill comes first.
 - The clue that a rejection names really does contradict that step, and no earlier step contradicts
   any clue. A step that's on the way to a solution is never blamed.
-- "Try again" goes back to the latest turning, up to the step at fault, where the clues allowed
-  another way that doesn't lead straight to the basket. It keeps no step that a clue contradicts, and
-  takes back none that was on the way to a solution. What it keeps may still hold a wrong turning.
+- What "Try again" keeps can always be finished, and no longer beginning of the route can. So it takes
+  back the step at fault, and none that was on the way to a solution.
 - The real walk is always a solution. Any solution can be entered by naming its spots, and none
   reaches the basket before its last step. So no case is impossible.
 - A walk makes a mystery exactly when it comes once each to the cake, the bath and the basket, ends at
@@ -95,8 +94,9 @@ lies, or of whether the page calls the rules at the right times and with the rig
   is on top at each crossing. They do the same for one case each beside the yarn and on a phone, and
   read a rejection's crossing, the legend and the notebook's swatches. A redrawn paw or a new color
   may need new measurements in reading.tests.
-- The notebook's words for each turning, the words and the highlight that explain a rejection, the
-  replay, the diary, counting hints and rejections, and saving, from one tab or two.
+- The notebook's words for each turning, the words and the highlight that explain a rejection, when
+  it names the wrong turning, the replay, the diary, counting hints and rejections, and saving, from
+  one tab or two.
 - That the ending speaks of another route only when there is one. The proof that every solution is
   found doesn't say that each is counted once.
 - Dragging, tapping, pinching, the keys, the keyboard's way to each tooltip, and the layout on

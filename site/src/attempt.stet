@@ -121,45 +121,17 @@ pub fn Attempt.outcome(self) -> Outcome {
   :solved(@mystery.verdict)
 }
 
-// The latest point, within the first `count` steps and the one after, at which the clues in sight
-// allowed another way. It's given as the number of steps before it.
-pub fn Attempt.last_turning(self, count: Size) -> Size {
-  spec end = min(count + 1, @route.size)
-  claim result == 0 or (result < end and @is_turning(result))
-  claim every at in result + 1..end { not @is_turning(at) }
-
-  for at in reverse 0..min(count + 1, @route.size) {
-    if @had_another_way(at) { return at }
-  }
-
-  0
-}
-
-// Whether some other step agrees with the clues, in place of the one whose index is `at`. The
-// basket doesn't count, since it's plain that it comes last.
-spec fn Attempt.is_turning(self, at: Int) -> Bool {
-  any step: Step {
-    solver.is_open(@mystery.evidence, @route[..at], step)
-      and step != @route[at]
-      and step.to != :basket
-      and clues.agrees(@mystery.evidence, @route[..at], step)
-  }
-}
-
-fn Attempt.had_another_way(self, at: Size) -> Bool {
-  proved require at < @route.size
-  claim result == @is_turning(at)
-
-  (evidence, before) = (@mystery.evidence, @route[..at])
-  solver.open_steps(evidence, before).any(step => {
-    step != @route[at]
-      and step.to != spots.finish
-      and clues.clue_against(evidence, before, step) is none
-  })
-}
-
 spec fn Attempt.can_be_finished(self, beginning: [Step]) -> Bool {
   any route in @mystery.solutions { begins_with(route, beginning) }
+}
+
+// How many steps come before the first wrong turning, or all of them if there's been none. These
+// are what "Try again" keeps.
+pub fn Attempt.right_steps(self) -> Size {
+  claim result <= @route.size and @can_be_finished(@route[..result])
+  claim every count in result + 1..=@route.size { not @can_be_finished(@route[..count]) }
+
+  shared_steps(@nearest_solution(), @route)
 }
 
 // Trying again after a rejection takes back the step at fault, and never a step that was right.
@@ -168,37 +140,34 @@ pub proof fn trying_again_is_fair(attempt: Attempt, objection: Objection, good: 
   require attempt.outcome() == :rejected(objection) and objection.at >= 0
   require good <= attempt.route.size and attempt.can_be_finished(attempt.route[..good])
 
-  spec kept = attempt.last_turning(objection.at)
+  spec kept = attempt.right_steps()
   claim kept < attempt.route.size and agrees_up_to(attempt.mystery.evidence, attempt.route, kept)
   claim good <= kept
   claim attempt.can_be_finished(attempt.route[..kept])
 
   prove every solution in attempt.mystery.solutions {
-    shared_steps(solution, attempt.route) <= kept
+    if begins_with(solution, attempt.route[..kept]) {
+      kept < attempt.route.size and agrees_up_to(attempt.mystery.evidence, attempt.route, kept)
+    }
   } by {
-    spec at = shared_steps(solution, attempt.route)
-    parting_is_a_turning(attempt, solution, at)
-    prove at <= objection.at
+    if begins_with(solution, attempt.route[..kept]) { parts_early(attempt, solution, kept) }
   }
 }
 
-// Where a wrong route parts from a solution, the solution's own step was another way.
-proof fn parting_is_a_turning(attempt: Attempt, solution: [Step], at: Int) {
+// What a wrong route shares with a solution agrees with the clues, and stops short of the basket.
+proof fn parts_early(attempt: Attempt, solution: [Step], shared: Size) {
   spec evidence = attempt.mystery.evidence
 
   require is_solution(evidence, solution) and not is_solution(evidence, attempt.route)
-  require attempt.here() == :basket and at == shared_steps(solution, attempt.route)
+  require attempt.here() == :basket
+  require shared <= attempt.route.size and begins_with(solution, attempt.route[..shared])
 
-  claim at < attempt.route.size and at < solution.size and attempt.is_turning(at)
+  claim shared < attempt.route.size and agrees_up_to(evidence, attempt.route, shared)
 
   prove mystery.comes_only_at(solution, :basket, solution.size - 1)
-  prove at < attempt.route.size
-  prove clues.has_walked(solution, attempt.route[at].stretch)
-  prove at < solution.size
-  prove solver.is_open(evidence, attempt.route[..at], solution[at])
-  prove solution[at].stretch != attempt.route[at].stretch
-  prove at < solution.size - 1
-  prove clues.agrees(evidence, attempt.route[..at], solution[at])
+  prove every i in 0..shared {
+    attempt.route[..i] == solution[..i] and attempt.route[i] == solution[i]
+  }
 }
 
 // It's none only when there's nothing left to do.
@@ -214,12 +183,17 @@ pub fn Attempt.hint(self) -> Hint? {
   claim never panics
   claim terminates
 
-  nearest = @mystery.solutions.max_by(route => shared_steps(route, @route))
-    else panic("the real walk is always a solution")
+  nearest = @nearest_solution()
   keep = shared_steps(nearest, @route)
   if keep < @route.size { return :astray(keep) }
 
   :onward(try nearest.get(keep))
+}
+
+// The solution that the tracing follows furthest.
+fn Attempt.nearest_solution(self) -> List<Step> {
+  @mystery.solutions.max_by(route => shared_steps(route, @route))
+    else panic("the real walk is always a solution")
 }
 
 // How many steps two routes take before they part.

@@ -1,5 +1,7 @@
 import crc
 import random
+import test_tabs { css, open_tab }
+import ./playing
 import ./attempt { Attempt }
 import ./clues { Overlap, Step }
 import ./floor_plan { position }
@@ -159,4 +161,30 @@ test "whatever the route, a rejection speaks of the tracks at fault, and points 
       expect shown.detail.ends_with("should be {carried.label()}.")
     }
   }
+}
+
+test "whatever the route, the page names the wrong turning just when it comes before the blame"
+    with test_tabs {
+  set_time_limit(120s)
+  (case, tab) = (generate(:menace, 7), open_tab("/?level=menace&case=7"))
+  var rng = random.new(3), gaps = Set<Int>()
+  for _ in 0..40 {
+    route = stray(case, edit rng).route
+    at = first_difference(case, route) else continue
+    blamed = if at == route.size { route.size } else { at + 1 }
+    var wrong = 1
+    while case.mystery.solutions.any(it => it[..wrong] == route[..wrong]) { wrong += 1 }
+    gaps.add(blamed - wrong)
+
+    names = route.map(step => "\"{step.to.name}\"").join(",")
+    tab.store(:local, "casebook", `{"notes":{"menace-7":{"places":[` + names + "]}}}")
+    (from, to) = (route[wrong - 1].from.label, route[wrong - 1].to.label)
+    sentence = "No route can be finished after step {wrong}, from the {from} to the {to}."
+    said = tab.texts(css("[role=alert] p")).filter(it => it.starts_with("No route"))
+    expect said == if wrong < blamed { [sentence] } else { List<Text>() }
+    tab.click("Try again from the {from}")
+    expect playing.traced(tab) == wrong - 1
+  }
+
+  expect gaps.has(0) and gaps.has(1)
 }

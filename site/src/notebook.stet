@@ -118,7 +118,7 @@ view Choice(step: Step, number: Int) {
 view Rejection() {
   rebuttal = game.rebuttal else return
   at = game.objection?.at else return
-  turning = game.attempt.last_turning(at)
+  kept = game.attempt.right_steps()
 
   <div role="alert">
     if at < game.attempt.route.size {
@@ -126,9 +126,16 @@ view Rejection() {
     }
     <h3>{rebuttal.title}</h3>
     <p>{rebuttal.detail}</p>
+
+    // The yarn stops at the step that's blamed, so a wrong turning that it still covers is news.
+    if game.standing.get(kept) is some(turning) {
+      <p>
+        "No route can be finished after step {kept + 1}, from the {turning.from.label} to the {turning.to.label}."
+      </p>
+    }
   </div>
-  <button class="primary" on.click={game.rewind(turning)}>
-    "Try again from the {clues.end_of(game.attempt.route[..turning]).label}"
+  <button class="primary" on.click={game.rewind(kept)}>
+    "Try again from the {clues.end_of(game.attempt.route[..kept]).label}"
   </button>
   <CloseUp focus={rebuttal.focus}/>
 }
