@@ -157,3 +157,42 @@ test "clicking at random never breaks the page" {
   set_time_limit(120s)
   open_tab("/").run_random_steps(50)
 }
+
+fn hint_at(tab: BrowserTab) -> Text {
+  tab.click("Hint")
+  tab.texts(css(".hint p")).join(" | ")
+}
+
+test "a hint that's asked for again is free, and one at a new tracing isn't" {
+  set_time_limit(120s)
+  (tab, to_the_teddy) = (open_tab("/"), "So far, so good. The scent leads on to the teddy.")
+  expect hint_at(tab) == to_the_teddy
+  tab.reload()
+  expect hint_at(tab) == to_the_teddy
+  tab.click("Following case")
+  tab.click("Previous case")
+  expect hint_at(tab) == to_the_teddy
+  choose(tab, ["teddy"])
+  tab.click("Undo")
+  expect hint_at(tab) == to_the_teddy and prize(tab) == "2 bones to earn"
+
+  choose(tab, ["teddy"])
+  tab.click("Hint")
+  expect prize(tab) == "2 bones to earn"
+  choose(tab, ["paint"])
+  tab.click("Hint")
+  expect prize(tab) == "1 bone to earn"
+}
+
+test "a route that's handed in again is rejected again, for free" {
+  set_time_limit(120s)
+  tab = open_tab("/")
+  choose(tab, ["teddy", "paint", "mud", "cat", "basket"])
+  rejection = tab.texts(css("[role=alert] > *"))
+  expect rejection.size == 3 and rejection[0] == "The first problem is at step 4"
+  for _ in 0..2 {
+    tab.click("Undo")
+    choose(tab, ["basket"])
+    expect tab.texts(css("[role=alert] > *")) == rejection and prize(tab) == "2 bones to earn"
+  }
+}
