@@ -1,3 +1,4 @@
+import json
 import random
 import test_tabs { BrowserTab, css, open_blank_tab, open_tab, wait }
 import ./playing { choose, heading, solution, traced }
@@ -195,4 +196,50 @@ test "a route that's handed in again is rejected again, for free" {
     choose(tab, ["basket"])
     expect tab.texts(css("[role=alert] > *")) == rejection and prize(tab) == "2 bones to earn"
   }
+}
+
+fn saved_notes(tab: BrowserTab) -> casebook.Notes {
+  json.decode<Casebook>(tab.stored(:local, "casebook") else "\{}").notes_on(CaseId {})
+}
+
+// Play begins next to the basket, so that hints and rejections both come round again.
+test "however a case is played, each different hint and rejection counts exactly once" {
+  set_time_limit(120s)
+  tabs = [open_tab("/?level=puppy&case=1"), open_tab("/?level=puppy&case=1")]
+  choose(tabs[0], ["teddy", "paint", "mud", "cat"])
+  var rng = random.new(each(0..3))
+  var hinted = Set<List<Spot>>(), rejected = Set<List<Spot>>()
+  for _ in 0..50 {
+    tab = tabs[rng.below(2)]
+    moves = ["1", "1", "1", "2", "backspace", "backspace", "h", "h", "reload", "look away"]
+    move = moves[rng.below(moves.size)]
+    match move {
+      "reload" => tab.reload()
+      "look away" => for button in ["Following case", "Previous case"] { tab.click(button) }
+      else => tab.press(move)
+    }
+
+    kept = saved_notes(tab)
+    if tab.count(css(".hint")) == 1 { hinted.add(kept.places) }
+    if tab.count(css(".close-up")) == 1 { rejected.add(kept.places) }
+    expect kept.slips == hinted.size + rejected.size
+  }
+
+  expect hinted.size > 1 and rejected.size > 0
+}
+
+// The text is from before the casebook said what had been paid for.
+test "a rejection that an older casebook is showing has been paid for" {
+  set_time_limit(120s)
+  tab = open_blank_tab()
+  tab.store(
+    :local,
+    "casebook",
+    `{"notes":{"puppy-1":{"places":["teddy","paint","mud","cat","basket"],"slips":2,"bones":0}}}`,
+  )
+  tab.visit("/")
+  tab.click("Undo")
+  tab.reload()
+  choose(tab, ["basket"])
+  expect heading(tab) == "That track came later" and prize(tab) == "2 bones to earn"
 }
