@@ -69,6 +69,8 @@ For every case and every tracing:
 - A hint's next step leads to a solution. When a hint says to go back, it names the first step after
   which no solution was possible. Every unfinished tracing has a hint.
 - A case has a curve for each stretch, and a recorded crossing for each overlap that the judge uses.
+- Paying for a hint or a rejection adds one to the count if its tracing is new, and nothing if it has
+  been paid for. The count stops at 255, and no move or solving forgets a payment.
 - The first solving earns three, two or one bones by the count of hints and rejections, and a later
   one changes nothing.
 
@@ -95,8 +97,10 @@ lies, or of whether the page calls the rules at the right times and with the rig
   read a rejection's crossing, the legend and the notebook's swatches. A redrawn paw or a new color
   may need new measurements in reading.tests.
 - The notebook's words for each turning, the words and the highlight that explain a rejection, when
-  it names the wrong turning, the replay, the diary, counting hints and rejections, and saving, from
-  one tab or two.
+  it names the wrong turning, the replay, the diary, and saving, from one tab or two.
+- That the page charges for each hint and rejection that it shows, at the right tracing. A casebook
+  from before repeats were free knows only of the rejection that each case was left at, so its other
+  hints and rejections can count once more.
 - That the ending speaks of another route only when there is one. The proof that every solution is
   found doesn't say that each is counted once.
 - Dragging, tapping, pinching, the keys, the keyboard's way to each tooltip, and the layout on

@@ -9,8 +9,14 @@ pub data CaseId { level: Level = :puppy, number: Number = 1 }
 // A case that hasn't been solved has no bones.
 pub type Bones = Int where 0 <= it <= 3
 
-// `places` is the tracing so far, and `slips` counts the rejections and hints.
-pub data Notes { places: List<Spot> = [], slips: u8 = 0, bones: Bones = 0 }
+// `places` is the tracing so far, and `slips` counts the rejections and hints. `paid_for` has the
+// tracings that they came at. No hint is given at the basket, so one list serves for both.
+pub data Notes {
+  places: List<Spot> = [],
+  slips: u8 = 0,
+  bones: Bones = 0,
+  paid_for: List<List<Spot>> = [],
+}
 
 pub data Casebook { latest: CaseId = CaseId {}, notes: Map<Text, Notes> = Map() }
 pub Casebook is Json
@@ -35,10 +41,31 @@ claim every slips: u8 {
   }
 }
 
-pub fn Notes.slip(edit self) {
-  claim @slips == min(old @slips + 1, 255) and @bones == old @bones and @places == old @places
+// Counts a hint or a rejection, unless there has already been one at that tracing.
+pub fn Notes.slip(edit self, tracing: List<Spot>) {
+  spec is_new = not (old @paid_for).has(tracing)
+  claim @slips == if is_new { min(old @slips + 1, 255) } else { old @slips }
+  claim every other: List<Spot> {
+    @paid_for.has(other) == (other == tracing or (old @paid_for).has(other))
+  }
 
+  claim @bones == old @bones and @places == old @places
+
+  if @paid_for.has(tracing) { return }
+  @paid_for.push(tracing)
   if @slips < u8.max_value() { @slips += 1 }
+}
+
+pub fn Notes.retrace(edit self, places: List<Spot>) {
+  claim @places == places and @slips == old @slips and @bones == old @bones
+  claim every other: List<Spot> {
+    @paid_for.has(other)
+      == ((old @paid_for).has(other) or (other == old @places and other.last() == Spot.basket))
+  }
+
+  // A saved route that reaches the basket has been judged, but an older casebook doesn't list it.
+  if @places.last() == spots.finish and not @paid_for.has(@places) { @paid_for.push(@places) }
+  @places = places
 }
 
 // Only the first solving counts, since by the second the player knows the way.
@@ -49,7 +76,7 @@ pub fn Notes.solve(edit self) {
     (@bones == 3) == (@slips == 0) and (@bones == 1) == (@slips > 2)
   }
 
-  claim @slips == old @slips and @places == old @places
+  claim @slips == old @slips and @places == old @places and @paid_for == old @paid_for
 
   if @bones == 0 { @bones = bones_for(@slips) }
 }

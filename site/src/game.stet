@@ -119,19 +119,21 @@ pub fn ask_for_hint() {
   count_slip()
 }
 
+fn traced_places() -> List<Spot> { @attempt.route.map(step => step.to) }
+
 fn tracing_changed() {
   @hint = none
   @considered = none
-  (open_id, places) = (@id, @attempt.route.map(step => step.to))
+  (open_id, places) = (@id, traced_places())
   @saved.change(it => {
     it.latest = open_id
-    it.page_for(open_id).places = places
+    it.page_for(open_id).retrace(places)
   })
 }
 
 fn count_slip() {
-  open_id = @id
-  @saved.change(it => it.page_for(open_id).slip())
+  (open_id, places) = (@id, traced_places())
+  @saved.change(it => it.page_for(open_id).slip(places))
 }
 
 fn close_case() {
