@@ -5,9 +5,10 @@ tracks and the cake is on the floor. Trace the whole afternoon in one stroke, an
 and tells you whether the cake fell before or after the bath.
 
 Drag from the doormat along the prints to the basket, and drag back to undo. You can also tap a track
-or a spot, or choose each turning in the notebook, where 1 to 9 choose, Backspace undoes and H gives
-a hint. There are four levels of numbered cases. The address names the open case, so you can send it
-to a friend, and the browser keeps your tracings. Two tabs on one case share its tracing.
+or a spot, or choose each turning in the notebook, where 1 to 9 choose, Backspace undoes, P puts
+back dropped steps and H gives a hint. There are four levels of numbered cases. The address names the
+open case, so you can send it to a friend, and the browser keeps your tracings. Two tabs on one case
+share its tracing.
 
     stet run --watch       # serves it at http://127.0.0.1:8080
     stet test --scripts    # needs Node 22.15 or later, and Chromium
@@ -60,6 +61,8 @@ For every case and every tracing:
   any clue. A step that's on the way to a solution is never blamed.
 - What "Try again" keeps can always be finished, and no longer beginning of the route can. So it takes
   back the step at fault, and none that was on the way to a solution.
+- "Put it back" gives exactly the tracing from before the latest drop. A step or an Undo forgets that
+  tracing, and a case that's freshly opened has none, so it can't turn up in another case.
 - The real walk is always a solution. Any solution can be entered by naming its spots, and none
   reaches the basket before its last step. So no case is impossible.
 - A walk makes a mystery exactly when it comes once each to the cake, the bath and the basket, ends at
@@ -101,6 +104,8 @@ lies, or of whether the page calls the rules at the right times and with the rig
 - That the page charges for each hint and rejection that it shows, at the right tracing. A casebook
   from before repeats were free knows only of the rejection that each case was left at, so its other
   hints and rejections can count once more.
+- Which controls offer "Put it back", that it's saved and leaves the bones alone, and that another
+  tab's move ends the offer.
 - That the ending speaks of another route only when there is one. The proof that every solution is
   found doesn't say that each is counted once.
 - Dragging, tapping, pinching, the keys, the keyboard's way to each tooltip, and the layout on
@@ -127,4 +132,6 @@ generator changes which cases they mean, and the pinned cases say so.
 
 The page uses Stet's look, icons, tooltips and shortcuts. It leaves out extra/zoomable, since that
 pans when it's dragged and here a drag is the stroke, so a pinch is left to the browser. It leaves out
-extra/undo, since a tracing is its own history.
+extra/undo, since a tracing is its own history and only one drop is kept. "Put it back" isn't a
+toast, since the offer has to stay until the tracing changes, and a toast would lie over the board or
+the notebook's buttons all that time.

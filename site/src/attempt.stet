@@ -5,9 +5,19 @@ import ./parity
 import ./solver { begins_with }
 import ./spots { Spot }
 
-pub type Attempt { pub readonly mystery: Mystery, pub readonly route: List<Step> }
+// `before_drop` is the tracing that can be put back, if the latest change dropped steps from it.
+pub type Attempt {
+  pub readonly mystery: Mystery,
+  pub readonly route: List<Step>,
+  pub readonly before_drop: List<Step>? = none,
+}
   // Whatever a player does, the tracing is one unbroken line that uses no stretch twice.
   claim is_stroke(@mystery.evidence, @route)
+
+  // What's put back is a tracing of this same mystery, and only ever adds to the one that's there.
+  claim if @before_drop is some(whole) {
+    is_stroke(@mystery.evidence, whole) and begins_with(whole, @route) and @route.size < whole.size
+  }
 
 pub type Outcome = unfinished | rejected(Objection) | solved(Verdict)
 
@@ -15,14 +25,14 @@ pub type Outcome = unfinished | rejected(Objection) | solved(Verdict)
 pub type Hint = onward(Step) | astray(keep: Int)
 
 pub fn Attempt.new(take mystery: Mystery) -> Attempt {
-  claim result.mystery == mystery and result.route.is_empty()
+  claim result.mystery == mystery and result.route.is_empty() and result.before_drop is none
 
   Attempt { mystery, route: [] }
 }
 
 // Traces a mystery by naming its spots, as far as they follow the tracks.
 pub fn Attempt.through(take mystery: Mystery, places: [Spot]) -> Attempt {
-  claim result.mystery == mystery
+  claim result.mystery == mystery and result.before_drop is none
   claim result.route.size <= places.size
   claim every i, step in result.route { step.to == places[i] }
 
@@ -82,6 +92,7 @@ pub fn Attempt.go(edit self, to: Spot) -> Bool {
 
   claim if not result { @route == old @route }
   claim @mystery == old @mystery
+  claim @before_drop == if result { none } else { old @before_drop }
 
   // Naming a spot leaves no doubt about the track, so the player gets the one that they meant.
   claim every step: Step {
@@ -92,14 +103,34 @@ pub fn Attempt.go(edit self, to: Spot) -> Bool {
 
   step = @open_steps().first_where(it => it.to == to) else return false
   @route.push(step)
+  @before_drop = none
   true
 }
 
 // Takes back all but the first `count` steps.
 pub fn Attempt.rewind(edit self, count: Size) {
   claim @route == (old @route)[..min(count, old @route.size)] and @mystery == old @mystery
+  claim @before_drop is none
 
   @route.truncate(count)
+  @before_drop = none
+}
+
+// Takes back the same steps as `rewind`, but so that they can be put back.
+pub fn Attempt.drop_after(edit self, count: Size) {
+  require count < @route.size
+  claim @route == (old @route)[..count] and @mystery == old @mystery
+  claim @before_drop == old @route
+
+  @before_drop = @route
+  @route.truncate(count)
+}
+
+pub fn Attempt.put_back(edit self) {
+  claim @route == (old @before_drop else old @route) and @mystery == old @mystery
+  claim @before_drop is none
+
+  if @before_drop.take() is some(whole) { @route = whole }
 }
 
 pub fn Attempt.outcome(self) -> Outcome {

@@ -16,6 +16,9 @@ pub data Notes {
   slips: u8 = 0,
   bones: Bones = 0,
   paid_for: List<List<Spot>> = [],
+
+  // This changes whenever `places` does. It's only compared with itself, so it may wrap round.
+  revision: u32 = 0,
 }
 
 pub data Casebook { latest: CaseId = CaseId {}, notes: Map<Text, Notes> = Map() }
@@ -57,7 +60,8 @@ pub fn Notes.slip(edit self, tracing: List<Spot>) {
 }
 
 pub fn Notes.retrace(edit self, places: List<Spot>) {
-  claim @places == places and @slips == old @slips and @bones == old @bones
+  claim @places == places and @revision != old @revision
+  claim @slips == old @slips and @bones == old @bones
   claim every other: List<Spot> {
     @paid_for.has(other)
       == ((old @paid_for).has(other) or (other == old @places and other.last() == Spot.basket))
@@ -66,6 +70,7 @@ pub fn Notes.retrace(edit self, places: List<Spot>) {
   // A saved route that reaches the basket has been judged, but an older casebook doesn't list it.
   if @places.last() == spots.finish and not @paid_for.has(@places) { @paid_for.push(@places) }
   @places = places
+  @revision = @revision +% 1
 }
 
 // Only the first solving counts, since by the second the player knows the way.

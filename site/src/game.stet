@@ -26,6 +26,10 @@ pub var hint: Hint? = none
 // The turning that the pointer or the focus rests on in the notebook, which the board picks out.
 pub var considered: Step? = none
 
+// The revision of the saved tracing that the latest drop made. A tab that was frozen can tell by it
+// that another has moved since, even if that one came back to the same place.
+var dropped_in: u32 = 0
+
 pub live notes = @book.notes_on(@id)
 pub live outcome = @attempt.outcome()
 pub live is_solved = @outcome is :solved(_)
@@ -35,6 +39,7 @@ pub live objection: Objection? = if @outcome is :rejected(objection) { objection
 pub live standing = @attempt.route[..standing_count()].list()
 pub live rebuttal = @objection.map(it => rebut(@case, @attempt.route, it))
 pub live can_have_hint = @outcome == :unfinished and @hint is none
+pub live can_put_back = @attempt.before_drop is not none and @notes.revision == @dropped_in
 
 // The stretches are numbered in the order that they were walked, so they mustn't be offered in it.
 pub live choices = @attempt.open_steps().sorted_by(step => step.to.label)
@@ -104,6 +109,22 @@ pub fn go(to: Spot) {
 pub fn rewind(count: Size) {
   replay.stop()
   @attempt.rewind(count)
+  tracing_changed()
+}
+
+// Goes back to an earlier step, and offers to put back the ones after it.
+pub fn drop_after(count: Size) {
+  if count >= @attempt.route.size { return }
+  replay.stop()
+  @attempt.drop_after(count)
+  tracing_changed()
+  @dropped_in = @notes.revision
+}
+
+// The route was judged when it was first traced, so there's nothing to count or to replay.
+pub fn put_back() {
+  if not @can_put_back { return }
+  @attempt.put_back()
   tracing_changed()
 }
 

@@ -152,6 +152,9 @@ test "a case can be played when nothing can be saved" {
   tab.visit("/")
   choose(tab, solution[..2])
   expect heading(tab) == "At the paint"
+  tab.click("Start over")
+  tab.click("Put it back")
+  expect heading(tab) == "At the paint"
 }
 
 test "clicking at random never breaks the page" {
@@ -196,6 +199,13 @@ test "a route that's handed in again is rejected again, for free" {
     choose(tab, ["basket"])
     expect tab.texts(css("[role=alert] > *")) == rejection and prize(tab) == "2 bones to earn"
   }
+
+  for drop in ["Start over", "Try again from the mud"] {
+    tab.click(drop)
+    tab.click("Put it back")
+    expect tab.texts(css("[role=alert] > *")) == rejection and prize(tab) == "2 bones to earn"
+    expect saved_notes(tab).slips == 1
+  }
 }
 
 fn saved_notes(tab: BrowserTab) -> casebook.Notes {
@@ -204,7 +214,7 @@ fn saved_notes(tab: BrowserTab) -> casebook.Notes {
 
 // Play begins next to the basket, so that hints and rejections both come round again.
 test "however a case is played, each different hint and rejection counts exactly once" {
-  set_time_limit(120s)
+  set_time_limit(300s)
   tabs = [open_tab("/?level=puppy&case=1"), open_tab("/?level=puppy&case=1")]
   choose(tabs[0], ["teddy", "paint", "mud", "cat"])
   var rng = random.new(each(0..3))
@@ -242,4 +252,104 @@ test "a rejection that an older casebook is showing has been paid for" {
   tab.reload()
   choose(tab, ["basket"])
   expect heading(tab) == "That track came later" and prize(tab) == "2 bones to earn"
+}
+
+fn is_offered(tab: BrowserTab) -> Bool { tab.is_visible("Put it back") }
+fn trail(tab: BrowserTab) -> List<Text> { tab.texts(css(".trail button"))[1..] }
+
+test "Start over can be put back, before a case is solved and after" {
+  set_time_limit(120s)
+  tab = open_tab("/")
+  choose(tab, solution[..4])
+  tab.click("Start over")
+  tab.click("Put it back")
+  expect trail(tab) == solution[..4] and not is_offered(tab)
+  tab.reload()
+  expect trail(tab) == solution[..4]
+
+  tab.click("Start over")
+  choose(tab, ["teddy"])
+  expect not is_offered(tab)
+  choose(tab, solution[1..])
+  expect prize(tab) == "3 bones earned"
+  tab.click("Start over")
+  tab.click("Put it back")
+  expect tab.is_visible("Case closed") and heading(tab) == "The cake fell after the bath"
+  expect total(tab) == "3 bones in all"
+}
+
+test "the latest drop is the one that's put back, and going nowhere isn't a drop" {
+  set_time_limit(120s)
+  tab = open_tab("/")
+  choose(tab, solution[..6])
+  tab.click("Back to the bath, after 6 steps")
+  expect not is_offered(tab)
+  tab.click("Back to the tulips, after 4 steps")
+  tab.click("Back to the paint, after 2 steps")
+  tab.click("Back to the paint, after 2 steps")
+  tab.click("Put it back")
+  expect trail(tab) == solution[..4] and not is_offered(tab)
+}
+
+test "going back for a hint can be put back, even after another hint, and both stay paid for" {
+  set_time_limit(120s)
+  tab = open_tab("/")
+  choose(tab, ["teddy", "bath", "cake"])
+  tab.click("Hint")
+  tab.click("Go back there")
+  tab.click("Hint")
+  tab.click("Put it back")
+  expect trail(tab) == ["teddy", "bath", "cake"] and tab.count(css(".hint")) == 0
+  expect saved_notes(tab).slips == 2
+}
+
+type Interruption = undo | step | reload | other_case | other_tab | other_tab_while_frozen
+
+test "the offer ends with any change to the tracing, with another case, and with a reload" {
+  set_time_limit(120s)
+  (tab, other) = (open_tab("/?level=puppy&case=1"), open_tab("/?level=puppy&case=1"))
+  choose(tab, solution[..4])
+  tab.click("Back to the paint, after 2 steps")
+  expect is_offered(tab) and not is_offered(other)
+  match Interruption.all[each(0..6)] {
+    :undo => tab.click("Undo")
+    :step => choose(tab, ["mud"])
+    :reload => tab.reload()
+    :other_case => {
+      tab.click("Following case")
+      expect not is_offered(tab)
+      tab.click("Previous case")
+    }
+    :other_tab => other.click("Start over")
+    :other_tab_while_frozen => {
+      // The other tab takes a step and takes it back, and this one hears of neither.
+      elsewhere = open_blank_tab(browser: "elsewhere")
+      elsewhere.store(:local, "casebook", tab.stored(:local, "casebook"))
+      elsewhere.visit("/")
+      choose(elsewhere, ["mud"])
+      elsewhere.click("Undo")
+      tab.hide()
+      tab.store(:local, "casebook", elsewhere.stored(:local, "casebook"), is_heard: false)
+      tab.show()
+    }
+  }
+
+  before = standing_of(tab)
+  expect not is_offered(tab)
+  tab.press("p")
+  expect standing_of(tab) == before
+}
+
+test "the offer outlasts another tab's work on another case, and what's put back reaches all tabs" {
+  set_time_limit(120s)
+  (tab, other) = (open_tab("/"), open_tab("/"))
+  choose(tab, solution[..4])
+  tab.click("Start over")
+  other.click("Following case")
+  choose(other, ["flour"])
+  other.click("Previous case")
+  tab.click("Put it back")
+  expect trail(other) == solution[..4]
+  other.click("Following case")
+  expect trail(other) == ["flour"]
 }

@@ -20,7 +20,7 @@ pub view HintNote() {
           :onward(_) => <p>"So far, so good. The scent leads on to the {spot_of(hint).label}."</p>
           :astray(keep) => {
             <p>"You lost the scent at the {spot_of(hint).label}, on step {keep + 1}."</p>
-            <button class="small" on.click={game.rewind(keep)}>"Go back there"</button>
+            <button class="small" on.click={game.drop_after(keep)}>"Go back there"</button>
           }
         }
       </div>

@@ -2,11 +2,12 @@
 import widgets/shortcuts { Command }
 import ./game
 
-type Action = turn(Int) | undo | hint
+type Action = turn(Int) | undo | put_back | hint
 
 const commands: List<Command<Action>> = List.filled_by(9, turning_command) + [
   Command { id: Action.undo, label: "Undo", keys: "backspace" },
   Command { id: Action.undo, label: "Undo", keys: "mod+z" },
+  Command { id: Action.put_back, label: "Put it back", keys: "p" },
   Command { id: Action.hint, label: "Hint", keys: "h" },
 ]
 
@@ -23,6 +24,7 @@ pub fn press(event: KeyEvent) {
       game.go(step.to)
     }
     :undo => game.undo()
+    :put_back => game.put_back()
     :hint => game.ask_for_hint()
   }
 }

@@ -54,3 +54,17 @@ test "whatever has a tooltip can be reached by the keyboard, at every stage of a
   expect tab.count(css("[data-tip]")) > 0
   expect tab.count(css("[data-tip]:not(button, [tabindex='0'])")) == 0
 }
+
+test "the keyboard can put a tracing back, by its key or by its button" {
+  set_time_limit(120s)
+  tab = open_tab("/")
+  playing.choose(tab, ["teddy", "paint"])
+  tab.press_in("Start over", "enter")
+  tab.press("p")
+  expect traced(tab) == 2
+  tab.press_in("Start over", "enter")
+  tab.press("shift+tab")
+  expect tab.is_focused("Put it back")
+  tab.press("enter")
+  expect traced(tab) == 2
+}

@@ -24,8 +24,10 @@ progress { width: 100%; }
 .choices button { justify-content: start; gap: 0.7rem; width: 100%; height: auto; padding: 0.45rem 0.6rem; text-align: start; white-space: normal; }
 .choices small { display: block; color: var(--muted-foreground); font-weight: 400; }
 
-.tools { display: flex; gap: 0.4rem; }
-.tools button { flex: auto; padding-inline: 0.5rem; }
+.tools { display: grid; grid-template-columns: repeat(3, auto); column-gap: 0.4rem; }
+.tools button { padding-inline: 0.5rem; }
+.offer { grid-column: 1 / -1; }
+.offer button { width: 100%; margin-bottom: 0.4rem; }
 
 .entry :global(.kicker) { margin: 0; color: var(--primary-text); font-size: 0.85rem; font-weight: 600; }
 

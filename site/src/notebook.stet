@@ -76,7 +76,7 @@ view Trail() {
         <button
           class="link"
           aria-label="Back to the {spot.label}, after {count.with_noun("step", "steps")}"
-          on.click={game.rewind(count)}
+          on.click={game.drop_after(count)}
         >
           {spot.label}
         </button>
@@ -134,7 +134,7 @@ view Rejection() {
       </p>
     }
   </div>
-  <button class="primary" on.click={game.rewind(kept)}>
+  <button class="primary" on.click={game.drop_after(kept)}>
     "Try again from the {clues.end_of(game.attempt.route[..kept]).label}"
   </button>
   <CloseUp focus={rebuttal.focus}/>
@@ -144,6 +144,17 @@ view Tools() {
   live is_blank = game.attempt.route.is_empty()
 
   <div class="tools">
+    <div class="offer" aria-live="polite">
+      if game.can_put_back {
+        <button
+          data-tip="Restore the steps that were just dropped"
+          data-tip-keys="P"
+          on.click={game.put_back()}
+        >
+          <Icon name={icons.redo_2}/>"Put it back"
+        </button>
+      }
+    </div>
     <button
       disabled={@is_blank or game.is_solved}
       data-tip="Take back a step"
@@ -152,7 +163,7 @@ view Tools() {
     >
       <Icon name={icons.undo_2}/>"Undo"
     </button>
-    <button disabled={@is_blank} on.click={game.rewind(0)}>
+    <button disabled={@is_blank} on.click={game.drop_after(0)}>
       <Icon name={icons.rotate_ccw}/>"Start over"
     </button>
     <button

@@ -272,3 +272,14 @@ test "anywhere else on a rejected board, a finger scrolls down to the reason" {
   finger_drag(tab, [turned(:ball), turned(:slippers)])
   expect tab.bounding_box(board).y < 0.0 and heading(tab) == "That track came later"
 }
+
+test "a finger can put a tracing back, but going back along the yarn makes no offer" {
+  set_time_limit(120s)
+  tab = touch_screen_at("/")
+  restore(tab, [:teddy, :paint, :mud, :cat, :basket])
+  tab.tap("Start over")
+  tab.tap("Put it back")
+  expect heading(tab) == "That track came later"
+  finger_drag(tab, [position(:mud), position(:paint)])
+  expect heading(tab) == "At the paint" and not tab.is_visible("Put it back")
+}
