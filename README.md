@@ -109,7 +109,7 @@ lies, or of whether the page calls the rules at the right times and with the rig
 - That the ending speaks of another route only when there is one. The proof that every solution is
   found doesn't say that each is counted once.
 - Dragging, tapping, pinching, the keys, the keyboard's way to each tooltip, and the layout on
-  small screens.
+  small screens, including the line about what costs bones.
 
 The tests also compare the judge with a plain model, on thousands of routes through real cases.
 

@@ -19,6 +19,7 @@ header {
 
 h1 { margin: 0; font-size: 1.9rem; line-height: 1.1; }
 hgroup p { margin: 0; }
+.costs { margin: 0; color: var(--muted-foreground); font-size: 0.85rem; line-height: 1.3; text-align: end; }
 
 main { display: grid; grid-template-columns: minmax(0, 1fr) var(--notebook-width); gap: 1rem; }
 
@@ -48,4 +49,5 @@ main { display: grid; grid-template-columns: minmax(0, 1fr) var(--notebook-width
   header { gap: 0.2rem; margin-bottom: 0.4rem; }
   h1 { font-size: 1.3rem; }
   hgroup p { font-size: 0.85rem; }
+  .beside { flex: auto; }
 }

@@ -13,7 +13,10 @@ view Page() {
         <h1>"Where the Dog Went"</h1>
         <p>"Did the cake fall before the bath, or after?"</p>
       </hgroup>
-      <Picker/>
+      <div class="beside">
+        <Picker/>
+        <p class="costs">"Hints and rejected routes cost bones."</p>
+      </div>
     </header>
     <main>
       <div class="frame" id="frame"><Board/></div>

@@ -9,7 +9,7 @@ nav { display: flex; flex-wrap: wrap; align-items: center; gap: 0.3rem 0.9rem; }
 .lost { opacity: 0.2; }
 
 @media (max-width: 700px) {
-  nav { flex: auto; justify-content: space-between; gap: 0; font-size: 0.85rem; }
+  nav { justify-content: space-between; gap: 0; font-size: 0.85rem; }
   .segmented button { padding-inline: 0.45rem; font-size: 0.8rem; }
   .stepper { gap: 0; }
   .stepper button { width: 1.8rem; min-width: 0; }

@@ -1,4 +1,4 @@
-import test_tabs { css, open_blank_tab, open_tab }
+import test_tabs { BrowserTab, css, open_blank_tab, open_tab }
 import ./playing { heading }
 
 with test_tabs
@@ -28,4 +28,32 @@ test "the page fits any screen" {
     expect not tab.overflows_horizontally(css("html"))
     expect not tab.overflows_horizontally(css(".notebook"))
   }
+}
+
+const screens: List<(Int, Int)> = [(390, 800), (320, 568), (667, 375), (820, 1180), (1280, 600)]
+
+fn touch_screen_of(size: (Int, Int), address: Str) -> BrowserTab {
+  tab = open_blank_tab()
+  tab.add_touch_screen()
+  tab.resize(size.0, size.1)
+  tab.visit(address)
+  tab
+}
+
+// The tools are all that can lie over anything else.
+fn is_in_view(tab: BrowserTab, target: Str, size: (Int, Int)) -> Bool {
+  box = tab.bounding_box(target)
+  tab.is_visible(target)
+    and box.x >= 0.0
+    and box.y >= 0.0
+    and box.x + box.width <= F64(size.0)
+    and box.y + box.height <= F64(size.1)
+    and not box.overlaps(tab.bounding_box(css(".tools")))
+}
+
+test "on any screen, the page says what costs bones before the first move" {
+  set_time_limit(120s)
+  size = screens[each(0..5)]
+  tab = touch_screen_of(size, "/?level=menace&case=1")
+  expect is_in_view(tab, css("p", text: "Hints and rejected routes cost bones."), size)
 }
