@@ -1,5 +1,7 @@
-import test_tabs { BrowserTab, css, open_blank_tab, open_tab }
+import test_tabs { BrowserTab, css, open_blank_tab, open_tab, role, wait }
+import ./floor_plan { position }
 import ./playing { heading }
+import ./spots { Spot }
 
 with test_tabs
 
@@ -56,4 +58,44 @@ test "on any screen, the page says what costs bones before the first move" {
   size = screens[each(0..5)]
   tab = touch_screen_of(size, "/?level=menace&case=1")
   expect is_in_view(tab, css("p", text: "Hints and rejected routes cost bones."), size)
+}
+
+const board = css(".board")
+
+fn place_of(tab: BrowserTab, spot: Spot) -> Point {
+  at = position(spot)
+  if tab.attribute(board, "viewBox") == "0 0 720 1080" { Point(height - at.y, at.x) } else { at }
+}
+
+fn touch(tab: BrowserTab, spot: Spot, finger: Int = 1) {
+  at = place_of(tab, spot)
+  tab.finger_down(board, at.x, at.y, finger: finger)
+}
+
+fn tap_along(tab: BrowserTab, places: [Spot]) {
+  for spot in places {
+    touch(tab, spot)
+    tab.finger_up()
+  }
+}
+
+fn shows_the_rejection(tab: BrowserTab, size: (Int, Int)) -> Bool {
+  is_in_view(tab, role(:alert), size)
+    and is_in_view(tab, css(".entry button"), size)
+    and (is_in_view(tab, css(".close-up"), size) or is_in_view(tab, css(".board .clue"), size))
+}
+
+test "a phone shows the reason for a rejection, and the way to try again" {
+  set_time_limit(120s)
+  tab = touch_screen_of((390, 800), "/?level=menace&case=1")
+  tap_along(tab, [:flour, :paint, :ball, :tulips, :mud, :slippers, :cake, :bowl, :slippers])
+  tap_along(tab, [:laundry, :teddy, :paint, :gnome, :ball, :mud, :cat, :flour, :basket])
+  wait(1s)
+  expect tab.texts(css("[role=alert] > *, .entry button")) == [
+    "It isn't nap time yet",
+    "You reached the basket without tracing the track between the bath and the laundry.",
+    "No route can be finished after step 11, from the laundry to the teddy.",
+    "Try again from the laundry",
+  ]
+  expect shows_the_rejection(tab, (390, 800))
 }
