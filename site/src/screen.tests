@@ -99,3 +99,109 @@ test "a phone shows the reason for a rejection, and the way to try again" {
   ]
   expect shows_the_rejection(tab, (390, 800))
 }
+
+// In Scamp 68 this gets the longest kind of rejection: a step, a crossing and a wrong turning.
+const long_way: List<Spot> = [
+  :flour, :cat, :mud, :slippers, :bath, :teddy, :paint, :ball, :teddy, :slippers, :cake, :bowl,
+]
+
+fn a_step_from_rejection(size: (Int, Int)) -> BrowserTab {
+  tab = touch_screen_of(size, "/?level=scamp&case=68")
+  names = long_way.map(spot => "\"{spot.name}\"").join(",")
+  tab.store(:local, "casebook", `{"notes":{"scamp-68":{"places":[` + names + "]}}}")
+  tab
+}
+
+fn scroll_to_top(tab: BrowserTab) { tab.scroll_by(css("body"), 0.0, -2000.0) }
+
+test "on any screen, a rejection comes into view however it's reached" {
+  set_time_limit(120s)
+  size = screens[each(0..5)]
+  tab = a_step_from_rejection(size)
+  for way in ["tap", "key", "put back", "reload"] {
+    if way == "key" { tab.press("backspace") }
+    if way == "put back" { tab.click("Start over") }
+    wait(1s)
+    scroll_to_top(tab)
+    match way {
+      "tap" => tap_along(tab, [:basket])
+      "key" => tab.press("1")
+      "put back" => tab.press("p")
+      else => tab.reload()
+    }
+
+    wait(1s)
+    expect heading(tab) == "That track came later" and shows_the_rejection(tab, size)
+  }
+}
+
+fn stays_put(tab: BrowserTab, top: F64) -> Bool {
+  wait(2s)
+  tab.bounding_box(board).y == top
+}
+
+type Ending = lifted | interrupted | pinched | tapped_again
+
+test "nothing moves until the last finger has left" {
+  set_time_limit(120s)
+  tab = a_step_from_rejection((390, 800))
+  (top, basket) = (tab.bounding_box(board).y, place_of(tab, :basket))
+
+  // It lands on the ring round the last spot, which is gone by the time that it's lifted.
+  ring = place_of(tab, :bowl)
+  tab.finger_down(board, ring.x, ring.y)
+  tab.finger_move(board, basket.x, basket.y)
+  expect stays_put(tab, top) and heading(tab) == "That track came later"
+  match Ending.all[each(0..4)] {
+    :lifted => tab.finger_up()
+    :interrupted => tab.cancel_touch()
+    :pinched => {
+      touch(tab, :cat, finger: 2)
+      tab.finger_move(board, basket.x, basket.y + 100.0, finger: 2)
+      tab.finger_up()
+      expect stays_put(tab, top)
+      tab.finger_up(finger: 2)
+    }
+    :tapped_again => {
+      tab.finger_up()
+      wait(150ms)
+      expect tab.bounding_box(board).y == top
+      touch(tab, :basket)
+      expect stays_put(tab, top)
+      tab.finger_up()
+    }
+  }
+
+  wait(1s)
+  expect shows_the_rejection(tab, (390, 800))
+}
+
+test "nothing moves under a mouse that's still dragging" {
+  set_time_limit(120s)
+  tab = a_step_from_rejection((390, 800))
+  (top, from, to) = (tab.bounding_box(board).y, place_of(tab, :bowl), place_of(tab, :basket))
+  tab.point_at(board, from.x, from.y)
+  tab.pointer_down()
+  tab.point_at(board, to.x, to.y)
+  expect stays_put(tab, top) and heading(tab) == "That track came later"
+  tab.pointer_up()
+  wait(1s)
+  expect shows_the_rejection(tab, (390, 800))
+}
+
+test "a player can scroll back to a rejected board and stay there, and Try again shows it too" {
+  set_time_limit(120s)
+  tab = a_step_from_rejection((390, 800))
+  top = tab.bounding_box(board).y
+  tap_along(tab, [:basket])
+  wait(1s)
+  scroll_to_top(tab)
+  tap_along(tab, [:gnome])
+  expect stays_put(tab, top)
+  tab.reload()
+  wait(1s)
+  expect not is_in_view(tab, board, (390, 800))
+  tab.tap("Try again from the mud")
+  wait(1s)
+  expect is_in_view(tab, board, (390, 800)) and tab.bounding_box("Put it back").y < 750.0
+}
