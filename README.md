@@ -34,7 +34,7 @@ inspector can spoil a case, since the tracks are painted in the order that they 
   any solution shares. If that turning comes before the step that's blamed, or before the last step
   of a route that only missed a stretch, the rejection names it too.
 - A rejection's words and "Try again" come into view by themselves, with the marked place or its
-  close-up. Nothing moves under a finger that's still down.
+  close-up, and "Try again" brings the board back. Nothing moves under a finger that's still down.
 - A case is worth three bones. One or two hints or rejections leave two, and more leave one. Only the
   first solving counts. The page says what costs bones before the first move.
 - Within a case, a hint counts once for each tracing at which it's asked, and a rejection once for
@@ -108,6 +108,8 @@ lies, or of whether the page calls the rules at the right times and with the rig
   tab's move ends the offer.
 - That the ending speaks of another route only when there is one. The proof that every solution is
   found doesn't say that each is counted once.
+- That a rejection comes into view on five sizes of screen, and that the board stays put while a finger
+  or the mouse is down.
 - Dragging, tapping, pinching, the keys, the keyboard's way to each tooltip, and the layout on
   small screens, including the line about what costs bones.
 
@@ -122,7 +124,7 @@ It's all in site/src.
 | The rules, and their proofs | spots, paws, clues, solver, mystery, parity, attempt |
 | Making a case | geometry, curve, floor_plan, lanes, wander, levels, cases |
 | Words, gestures and timing, as plain functions | words, rebuttal, story, stroke, timeline, casebook |
-| The page's state | game, pen, keys, replay, screen |
+| The page's state | game, pen, keys, replay, screen, scrolling |
 | The board | board, tracks, gait, places, props, scenery, dog, runner, spotlight |
 | Around the board | app, picker, notebook, hint, ending, legend |
 | The tests' helpers | samples, playing, drawing, photo, reading, host/screenshots.mjs |

@@ -23,7 +23,7 @@ hgroup p { margin: 0; }
 
 main { display: grid; grid-template-columns: minmax(0, 1fr) var(--notebook-width); gap: 1rem; }
 
-.frame { align-self: start; overflow: hidden; border-radius: 1rem; box-shadow: 0 2px 10px #2c1a0a30; }
+.frame { align-self: start; overflow: hidden; scroll-margin: 0.5rem; border-radius: 1rem; box-shadow: 0 2px 10px #2c1a0a30; }
 
 /* Each dog's coat. */
 .biscuit { --coat: #e0a458; --ears: #9c5f28; --muzzle: #fdf0d8; }
@@ -44,10 +44,11 @@ main { display: grid; grid-template-columns: minmax(0, 1fr) var(--notebook-width
   main { grid-template-columns: minmax(0, 1fr); gap: 0.6rem; }
 }
 
+/* The header is tight, so that the whole board fits under it on a phone of 390 by 664. */
 @media (max-width: 700px) {
-  .page { padding-top: 0.4rem; }
-  header { gap: 0.2rem; margin-bottom: 0.4rem; }
-  h1 { font-size: 1.3rem; }
-  hgroup p { font-size: 0.85rem; }
+  .page { padding-top: 0.2rem; }
+  header { gap: 0 0.2rem; margin-bottom: 0.1rem; }
+  h1 { font-size: 1.3rem; line-height: 1; }
+  hgroup p, .costs { font-size: 0.8rem; line-height: 1.25; }
   .beside { flex: auto; }
 }

@@ -5,9 +5,14 @@ import ./keys
 import ./legend { Legend }
 import ./notebook { Notebook }
 import ./picker { Picker }
+import ./scrolling
 
 view Page() {
-  <div class="page {game.case.dog.name}" on.keydown={keys.press(event)}>
+  <div
+    class="page {game.case.dog.name}"
+    style.min-height="{scrolling.least_height}px"
+    on.keydown={keys.press(event)}
+  >
     <header>
       <hgroup>
         <h1>"Where the Dog Went"</h1>

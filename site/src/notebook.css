@@ -19,6 +19,8 @@ progress { width: 100%; }
 .entry :global(p) { margin-bottom: 0; }
 .arrival { display: flex; align-items: center; gap: 0.7rem; }
 
+.rejection { display: grid; gap: 0.8rem; scroll-margin: 1.2rem 0 0.5rem; }
+
 .choices { display: grid; gap: 0.4rem; margin: 0; padding: 0; list-style: none; }
 .choices li { margin: 0; }
 .choices button { justify-content: start; gap: 0.7rem; width: 100%; height: auto; padding: 0.45rem 0.6rem; text-align: start; white-space: normal; }
@@ -45,4 +47,12 @@ progress { width: 100%; }
   .entry { order: -1; }
   .title { margin-bottom: -0.5rem; }
   .tools { position: sticky; bottom: 0; margin: -0.4rem; padding: 0.4rem; background: var(--card); }
+  .rejection { scroll-margin-bottom: 4.2rem; }
+}
+
+/* A short screen has to hold all of a rejection's words. Beside the board, they're level with it. */
+@media (max-height: 640px) {
+  .rejection { gap: 0.5rem; font-size: 0.9rem; line-height: 1.35; }
+  .rejection h3 { font-size: 1.1rem; }
+  .entry:has(.rejection) { order: -1; }
 }

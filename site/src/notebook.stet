@@ -5,6 +5,7 @@ import ./ending { Ending }
 import ./game
 import ./hint { HintNote }
 import ./picker { Prize }
+import ./scrolling
 import ./spotlight { CloseUp }
 import ./spots
 import ./tracks { Swatch }
@@ -116,28 +117,42 @@ view Choice(step: Step, number: Int) {
 }
 
 view Rejection() {
+  task come_into_view {
+    restart on game.id, game.attempt.route
+
+    scrolling.bring_into_view("rejection")
+  }
+
   rebuttal = game.rebuttal else return
   at = game.objection?.at else return
   kept = game.attempt.right_steps()
 
-  <div role="alert">
-    if at < game.attempt.route.size {
-      <p class="kicker">"The first problem is at step {at + 1}"</p>
-    }
-    <h3>{rebuttal.title}</h3>
-    <p>{rebuttal.detail}</p>
+  <div class="rejection" id="rejection">
+    <div role="alert">
+      if at < game.attempt.route.size {
+        <p class="kicker">"The first problem is at step {at + 1}"</p>
+      }
+      <h3>{rebuttal.title}</h3>
+      <p>{rebuttal.detail}</p>
 
-    // The yarn stops at the step that's blamed, so a wrong turning that it still covers is news.
-    if game.standing.get(kept) is some(turning) {
-      <p>
-        "No route can be finished after step {kept + 1}, from the {turning.from.label} to the {turning.to.label}."
-      </p>
-    }
+      // The yarn stops at the step that's blamed, so a wrong turning that it still covers is news.
+      if game.standing.get(kept) is some(turning) {
+        <p>
+          "No route can be finished after step {kept + 1}, from the {turning.from.label} to the {turning.to.label}."
+        </p>
+      }
+    </div>
+    <button class="primary" on.click={try_again(kept)}>
+      "Try again from the {clues.end_of(game.attempt.route[..kept]).label}"
+    </button>
+    <CloseUp focus={rebuttal.focus}/>
   </div>
-  <button class="primary" on.click={game.drop_after(kept)}>
-    "Try again from the {clues.end_of(game.attempt.route[..kept]).label}"
-  </button>
-  <CloseUp focus={rebuttal.focus}/>
+}
+
+// Showing the rejection may have scrolled the board away.
+fn try_again(kept: Size) {
+  game.drop_after(kept)
+  scrolling.bring_into_view("frame")
 }
 
 view Tools() {

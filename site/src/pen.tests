@@ -242,6 +242,7 @@ fn phone_after(level: Str, places: [Text]) -> BrowserTab {
   tab = touch_screen_at("/?level={level}&case=1")
   choose(tab, places)
   tab.resize(390, 664)
+  wait(1s)
   tab.scroll_by(css("body"), 0.0, -2000.0)
   tab
 }

@@ -205,3 +205,15 @@ test "a player can scroll back to a rejected board and stay there, and Try again
   wait(1s)
   expect is_in_view(tab, board, (390, 800)) and tab.bounding_box("Put it back").y < 750.0
 }
+
+// The notebook shrinks as the rejection goes, which mustn't pull the scrolled page along with it.
+test "the board stays put under a finger that picks up the yarn" {
+  set_time_limit(120s)
+  tab = a_step_from_rejection(screens[each(0..5)])
+  tap_along(tab, [:basket])
+  wait(1s)
+  touch(tab, :paint)
+  (top, next) = (tab.bounding_box(board).y, place_of(tab, :paint) + Point(0.0, 20.0))
+  tab.finger_move(board, next.x, next.y)
+  expect stays_put(tab, top) and heading(tab) == "At the paint"
+}

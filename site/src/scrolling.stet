@@ -1,0 +1,63 @@
+// Scrolls the page for the player, but never under a finger.
+import browser
+
+var is_pointer_down = false
+
+// Where each finger came down. A pinch cancels the fingers' pointers, but not their touches.
+var touched = List<Element>()
+
+live is_held = @is_pointer_down or not @touched.is_empty()
+
+// If a scrolled page got shorter, the browser would slide it down. So while it's held, it goes on
+// reaching to the foot of the window.
+var foot = 0.0
+pub live least_height = if @is_held { @foot } else { 0.0 }
+
+pub action bring_into_view(id: Text) {
+  restart if running
+
+  // After a reload, the page's old scroll position has to be restored first, or it would undo this.
+  linger()
+  await until not @is_held and not linger.running
+  Window.scroll_into_view(id)
+}
+
+// A tap's click, or the second half of a double tap, would land on whatever had scrolled under it.
+action linger() {
+  restart if running
+
+  await sleep(300ms)
+}
+
+task watch_presses {
+  window.on_pointerdown(event => if event.button == 0 { press_pointer() })
+  window.on_pointerup(_ => release_pointer())
+  window.on_pointercancel(_ => release_pointer())
+  window.on_touchstart(event => note_touches(event))
+}
+
+fn press_pointer() {
+  @is_pointer_down = true
+  @foot = if window.scroll_y > 0.0 { window.scroll_y + F64(window.inner_height) } else { 0.0 }
+}
+
+fn release_pointer() {
+  @is_pointer_down = false
+  linger()
+}
+
+// A touch's end is told to the element that it began on. If a move has removed that, the window
+// never hears of it.
+task watch_touches {
+  restart on @touched
+
+  for element in @touched {
+    element.on_touchend(event => note_touches(event))
+    element.on_touchcancel(event => note_touches(event))
+  }
+}
+
+fn note_touches(event: TouchEvent) {
+  @touched = event.touches.filter_map(touch => touch.target.as<Element>())
+  linger()
+}
