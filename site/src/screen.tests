@@ -217,3 +217,9 @@ test "the board stays put under a finger that picks up the yarn" {
   tab.finger_move(board, next.x, next.y)
   expect stays_put(tab, top) and heading(tab) == "At the paint"
 }
+
+test "on a small phone's side, the bones don't cover the button for the next case" {
+  set_time_limit(120s)
+  tab = touch_screen_of((667, 375), "/")
+  expect not tab.bounding_box(css(".total")).overlaps(tab.bounding_box("Following case"))
+}
