@@ -223,3 +223,15 @@ test "on a small phone's side, the bones don't cover the button for the next cas
   tab = touch_screen_of((667, 375), "/")
   expect not tab.bounding_box(css(".total")).overlaps(tab.bounding_box("Following case"))
 }
+
+test "at any width, nothing in the header lies on anything else" {
+  set_time_limit(120s)
+  tab = touch_screen_of((320, 375), "/?level=puppy&case=999999")
+  for down in [375, 900] {
+    for across in 320..=760 by 20 {
+      tab.resize(across, down)
+      boxes = tab.bounding_boxes(css("header :is(h1, p, button, .case-number, .total)"))
+      for at, box in boxes { expect not boxes[..at].any(other => other.overlaps(box)) }
+    }
+  }
+}
