@@ -13,5 +13,9 @@ nav { display: flex; flex-wrap: wrap; align-items: center; gap: 0.3rem 0.9rem; }
   .segmented button { padding-inline: 0.45rem; font-size: 0.8rem; }
   .stepper { gap: 0; }
   .stepper button { width: 1.8rem; min-width: 0; }
+}
+
+/* The corner is free only when the picker is below both lines of the title. */
+@media (orientation: portrait) and (max-width: 500px) {
   .total { position: absolute; top: 0.8rem; right: 0.8rem; font-size: 1rem; }
 }
