@@ -41,8 +41,8 @@ inspector can spoil a case, since the tracks are painted in the order that they 
   each route. The same spots in the same order are the same tracing, in any tab and on any visit.
 - When Start over, Try again, "Go back there" or the list of spots drops steps, "Put it back" restores
   the tracing as it was, and never changes the bones. The offer is for the latest drop, and ends when
-  the tracing changes in any tab, another case is opened, or the page is reloaded. Undo and dragging
-  back make no offer.
+  the tracing changes in any tab, another case is opened, or the page is reloaded. Undo, dragging back
+  and picking up the yarn after a rejection make no offer.
 
 The brief leaves the toes, the scuffs, the length of a stain, the hints and the bones open, so those
 are this page's choices. So is throwing away any walk whose clues would allow both verdicts.

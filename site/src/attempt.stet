@@ -195,7 +195,6 @@ proof fn parts_early(attempt: Attempt, solution: [Step], shared: Size) {
 
   claim shared < attempt.route.size and agrees_up_to(evidence, attempt.route, shared)
 
-  prove mystery.comes_only_at(solution, :basket, solution.size - 1)
   prove every i in 0..shared {
     attempt.route[..i] == solution[..i] and attempt.route[i] == solution[i]
   }
