@@ -6,9 +6,10 @@ and tells you whether the cake fell before or after the bath.
 
 Drag from the doormat along the prints to the basket, and drag back to undo. You can also tap a track
 or a spot, or choose each turning in the notebook, where 1 to 9 choose, Backspace undoes, P puts
-back dropped steps and H gives a hint. There are four levels of numbered cases. The address names the
-open case, so you can send it to a friend, and the browser keeps your tracings. Two tabs on one case
-share its tracing.
+back dropped steps, H gives a hint and A switches the Pencil. There are five levels of numbered cases.
+The address names the open case, so you can send it to a friend, and a link that names only a level
+opens its first unsolved case. The browser keeps your tracings and arrows, and two tabs on one case
+share them.
 
     stet run --watch       # serves it at http://127.0.0.1:8080
     stet test --scripts    # needs Node 22.15 or later, and Chromium
@@ -26,10 +27,12 @@ inspector can spoil a case, since the tracks are painted in the order that they 
 - Where two tracks cross, the one on top came later.
 - Mud, flour and paint mark the next three stretches: fresh, fading, and then faint. A new spill
   covers the old one, and the bath washes the paws clean.
-- Toes point the way that the dog went. At the last level some stretches are scuffed, and don't say.
+- Toes point the way that the dog went. In a Menace or an Outlaw some stretches are scuffed, and
+  don't say.
 - All of a case's clues come from one generated walk, and any route that fits them is accepted.
 - A route is judged when it reaches the basket. A rejected one is shown the clue that contradicts its
-  earliest step, or else a stretch that it missed.
+  earliest step, or else a stretch that it missed. The yarn then stops short of the step at fault,
+  and the notebook counts what the yarn shows.
 - "Try again" goes back to the first wrong turning: it keeps the longest beginning of the route that
   any solution shares. If that turning comes before the step that's blamed, or before the last step
   of a route that only missed a stretch, the rejection names it too.
@@ -39,13 +42,41 @@ inspector can spoil a case, since the tracks are painted in the order that they 
   first solving counts. The page says what costs bones before the first move.
 - Within a case, a hint counts once for each tracing at which it's asked, and a rejection once for
   each route. The same spots in the same order are the same tracing, in any tab and on any visit.
-- When Start over, Try again, "Go back there" or the list of spots drops steps, "Put it back" restores
-  the tracing as it was, and never changes the bones. The offer is for the latest drop, and ends when
-  the tracing changes in any tab, another case is opened, or the page is reloaded. Undo, dragging back
-  and picking up the yarn after a rejection make no offer.
+- When Start over, Try again, "Go back there", the list of spots or picking up the yarn after a
+  rejection drops steps, "Put it back" restores the tracing as it was, and never changes the bones.
+  The offer is for the latest drop, and ends when the tracing changes in any tab, another case is
+  opened, or the page is reloaded. Undo and dragging back make no offer.
+- "Start here" covers no track. On a phone's side, the whole board is in view beside the notebook.
 
 The brief leaves the toes, the scuffs, the length of a stain, the hints and the bones open, so those
 are this page's choices. So is throwing away any walk whose clues would allow both verdicts.
+
+### The Outlaw
+
+Every Outlaw meets these four rules. The generator never settles for less.
+
+- It has at least 22 stretches, all scuffed but the first and the last.
+- It has exactly one solution.
+- If the stains are ignored, some route fits every other rule and gives the opposite verdict. The
+  same is true if the overlaps are ignored instead.
+- At three or more of the solution's steps, a wrong way that doesn't enter the basket contradicts no
+  clue yet.
+
+### The pencil
+
+- A Menace or an Outlaw has a Pencil switch while its tracing is unfinished. It goes off at the
+  basket, in another case and on a reload.
+- While it's on, nothing done on the board changes the tracing. The notebook and the keys still do.
+- A tap on a scuffed track, traced or not, draws an arrow toward whichever of its spots comes first in
+  the alphabet. A second tap reverses it, and a third erases it. At a crossing, a tap means the track
+  on top. Tracks with toes, spots, drags and pinches draw nothing.
+- While it's on, the notebook lists the scuffed tracks alphabetically, each with a button that does
+  the same and states its arrow. On or off, a turning says whether its arrow points there or back.
+- Arrows are guesses. They're free, never checked and never block a step, and nothing about them tells
+  which way the dog went. Drawing one ends neither a hint nor the offer of "Put it back".
+- They're saved with their case, and two tabs share them. No change to the tracing erases them.
+  They're hidden while the case is closed or replaying.
+- An arrow is plain to see, isn't like a print, and hides neither a crossing nor its track's stain.
 
 ## What's proved
 
