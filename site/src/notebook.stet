@@ -30,7 +30,7 @@ pub view Notebook() {
 }
 
 view Progress() {
-  live traced = game.attempt.route.size
+  live traced = game.standing.size
   live total = game.case.curves.size
 
   <label class="progress">

@@ -22,6 +22,7 @@ test "a track taken too soon is shown the crossing that it lies on top of" {
   ]
   expect ringed(tab).distance_to(Point(680.0, 205.0)) < 20.0
   expect tab.count(css(".board .yarn")) == 3
+  expect traced(tab) == 3 and tab.is_visible("3 of 11 stretches traced")
 
   // The two tracks are lit, and the close-up is centered on their crossing.
   lit = [1, 2].map(nth => tab.attribute(css(".lit:nth-of-type({nth})"), "d") else "")
@@ -118,4 +119,11 @@ test "trying again keeps what the route shares with either of two solutions" {
   expect words_of(tab).size > 0 and not words_of(tab).any(it => it.contains("No route"))
   tab.click("Try again from the cat")
   expect heading(tab) == "At the cat" and traced(tab) == kept
+}
+
+test "a route that only missed a stretch is counted as far as its yarn, short of the basket" {
+  set_time_limit(120s)
+  tab = open_tab("/?level=menace&case=1")
+  choose(tab, ["flour", "basket"])
+  expect heading(tab) == "It isn't nap time yet" and traced(tab) == 1
 }
