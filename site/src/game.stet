@@ -106,7 +106,7 @@ pub fn go(to: Spot) {
   if @is_solved { close_case() }
 }
 
-pub fn rewind(count: Size) {
+fn rewind(count: Size) {
   replay.stop()
   @attempt.rewind(count)
   tracing_changed()

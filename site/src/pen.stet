@@ -43,7 +43,7 @@ fn settle(gesture: Gesture) {
 fn begin(point: Point) {
   // After a rejection, the yarn can be picked up where it stops.
   if game.objection is not none and stroke.spot_at(point) == clues.end_of(game.standing) {
-    game.rewind(game.standing.size)
+    game.drop_after(game.standing.size)
   }
 
   if game.outcome != :unfinished { return settle(:ignored) }

@@ -284,3 +284,19 @@ test "a finger can put a tracing back, but going back along the yarn makes no of
   finger_drag(tab, [position(:mud), position(:paint)])
   expect heading(tab) == "At the paint" and not tab.is_visible("Put it back")
 }
+
+test "picking up the yarn after a rejection can be put back, at no further cost" {
+  set_time_limit(120s)
+  tab = open_tab("/")
+  choose(tab, ["teddy", "paint", "mud", "cat", "basket"])
+  rejection = tab.texts(css("[role=alert] > *"))
+  expect rejection[0] == "The first problem is at step 4" and traced(tab) == 3
+  tap(tab, position(:mud))
+  expect heading(tab) == "At the mud" and tab.count(css("[role=alert]")) == 0
+  tab.click("Put it back")
+  expect tab.texts(css("[role=alert] > *")) == rejection
+  expect (tab.stored(:local, "casebook") else "").contains(
+    `"places":["teddy","paint","mud","cat","basket"],"slips":1,`
+  )
+  expect tab.name_of(css(".prize")) == "2 bones to earn"
+}
