@@ -51,7 +51,8 @@ fn standing_count() -> Size {
 
 fn id_in_address() -> CaseId? {
   level = try Level.from_name(try router.query("level"))
-  CaseId { level, number: try Number.of(try router.query("case")?.to_int()) }
+  number = router.query("case") else return @book.first_unsolved(level)
+  CaseId { level, number: try Number.of(try number.to_int()) }
 }
 
 // The address always names the open case, so it can be sent to a friend.

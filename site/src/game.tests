@@ -15,6 +15,23 @@ test "a link opens its case, and a bad link opens the first" {
   expect tab.address() == "/?level=puppy&case=1" and tab.is_disabled("Previous case")
 }
 
+test "a link with a level and no case opens that level's first unsolved case" {
+  set_time_limit(120s)
+  tab = open_blank_tab()
+  tab.store(
+    :local,
+    "casebook",
+    `{"latest":{"level":"scamp","number":9},"notes":{`
+      + `"scamp-1":{"bones":1},"scamp-2":{"places":["bath"]},"scamp-3":{"bones":3}}}`,
+  )
+  for (link, opened) in [
+    ("scamp", "scamp&case=2"), ("puppy", "puppy&case=1"), ("cat", "scamp&case=9"),
+  ] {
+    tab.visit("/?level={link}")
+    expect tab.address() == "/?level={opened}"
+  }
+}
+
 test "each case keeps its own tracing, even after a reload" {
   tab = open_tab("/")
   choose(tab, solution[..3])
