@@ -50,7 +50,7 @@ pub view Signpost() {
       words={if given is :onward(_) { "This way" } else { "Look again" }}
     />
   } else if game.attempt.route.is_empty() and pen.lead is none {
-    <Flag spot={spots.start} words="Start here"/>
+    <StartFlag/>
   } else if pen.point_out_the_end.running {
     <Flag spot={game.attempt.here()} words="Go on from here"/>
   }
@@ -63,5 +63,17 @@ view Flag(spot: Spot, words: Str) {
     <path d="M-9-54l9 11l9-11"/>
     <rect x={-half_width} y="-80" width={2 * half_width} height="28" rx="14"/>
     <text y="-60">{words}</text>
+  </g>
+}
+
+// This one stays for as long as a player studies the board, so it's tucked into the corner by the
+// front door, where no track can run.
+view StartFlag() {
+  <g class="flag" transform="translate(44 316)">
+    <path d="M-6 10L20 36L17 4"/>
+    <g transform={screen.unturn}>
+      <rect x="-27" y="-21" width="54" height="42" rx="12"/>
+      <text x="2" y="-3">"Start " <tspan x="0" y="13">"here"</tspan></text>
+    </g>
   </g>
 }

@@ -1,5 +1,7 @@
 import test_tabs { BrowserTab, css, open_blank_tab, open_tab, role, wait }
 import ./floor_plan { position }
+import ./geometry { Bounds }
+import ./lanes
 import ./playing { heading }
 import ./spots { Spot }
 
@@ -232,6 +234,36 @@ test "at any width, nothing in the header lies on anything else" {
       tab.resize(across, down)
       boxes = tab.bounding_boxes(css("header :is(h1, p, button, .case-number, .total)"))
       for at, box in boxes { expect not boxes[..at].any(other => other.overlaps(box)) }
+    }
+  }
+}
+
+// The point of the floor plan that's at a point of the window.
+fn on_the_plan(tab: BrowserTab, point: Point) -> Point {
+  box = tab.bounding_box(board)
+  (across, down) = ((point.x - box.x) / box.width, (point.y - box.y) / box.height)
+  if box.width < box.height {
+    Point(down * width, (1.0 - across) * height)
+  } else {
+    Point(across * width, down * height)
+  }
+}
+
+// Every track of every case runs along one of these lanes, and its edge is 14.5 from their middle.
+test "\"Start here\" covers no track, wherever one could run" {
+  set_time_limit(120s)
+  tab = touch_screen_of(each((390, 800), (844, 390), (1280, 800)), "/?level=menace&case=1")
+  expect tab.texts(css(".flag")) == ["Start here"]
+  box = tab.bounding_box(css(".flag"))
+  corners = [Point(box.x, box.y), Point(box.x + box.width, box.y + box.height)]
+  flag = Bounds(corners.map(it => on_the_plan(tab, it)))
+  expect flag.has(position(:doormat), 50.0)
+  for lane in lanes.survey() {
+    for along in 0..lane.curve.length.to_int_clamped(0, 999) by 2 {
+      point = lane.curve.pose_at(F64(along)).point
+      nearest =
+        Point(point.x.clamp(flag.low.x, flag.high.x), point.y.clamp(flag.low.y, flag.high.y))
+      expect point.distance_to(nearest) > 14.5
     }
   }
 }

@@ -24,11 +24,9 @@ fn open_case(level: Level, number: Int) -> BrowserTab {
   tab
 }
 
-// Whether nothing stands within `room` of a point: no spot or its name, and no "Start here".
+// Whether nothing stands within `room` of a point: no spot or its name.
 fn is_in_the_open(point: Point, room: F64) -> Bool {
-  flag = position(:doormat) - Point(0.0, 66.0)
   Spot.all.all(spot => position(spot).distance_to(point) > 58.0 + room)
-    and ((point.x - flag.x).abs() > 56.0 + room or (point.y - flag.y).abs() > 15.0 + room)
 }
 
 fn look_of(stretch: Stretch) -> Text {
