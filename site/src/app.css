@@ -34,8 +34,7 @@ main { display: grid; grid-template-columns: minmax(0, 1fr) var(--notebook-width
 
 /* A phone on its side has room for the board and a narrow notebook, and for little else. */
 @media (orientation: landscape) and (max-height: 500px) {
-  .page { --notebook-width: 17.5rem; --board-height: calc(100dvh - 1rem); }
-  h1 { font-size: 1.3rem; }
+  .page { --notebook-width: 17.5rem; --board-height: calc(100dvh - 4.25rem); }
   hgroup p { display: none; }
 }
 
@@ -44,8 +43,8 @@ main { display: grid; grid-template-columns: minmax(0, 1fr) var(--notebook-width
   main { grid-template-columns: minmax(0, 1fr); gap: 0.6rem; }
 }
 
-/* The header is tight, so that the whole board fits under it on a phone of 390 by 664. */
-@media (max-width: 700px) {
+/* The header is tight, so that the whole board fits under it at 390 by 664, and at 844 by 390. */
+@media (max-width: 700px), (orientation: landscape) and (max-height: 500px) {
   .page { padding-top: 0.2rem; }
   header { gap: 0 0.2rem; margin-bottom: 0.1rem; }
   h1 { font-size: 1.3rem; line-height: 1; }

@@ -8,7 +8,7 @@ nav { display: flex; flex-wrap: wrap; align-items: center; gap: 0.3rem 0.9rem; }
 .total :global(svg), .earned :global(svg) { fill: light-dark(#f7cf6e, #8a5a1c); }
 .lost { opacity: 0.2; }
 
-@media (max-width: 700px) {
+@media (max-width: 700px), (orientation: landscape) and (max-height: 500px) {
   nav { justify-content: space-between; gap: 0; font-size: 0.85rem; }
   .segmented button { padding-inline: 0.45rem; font-size: 0.8rem; }
   .stepper { gap: 0; }

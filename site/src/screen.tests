@@ -267,3 +267,13 @@ test "\"Start here\" covers no track, wherever one could run" {
     }
   }
 }
+
+test "on a phone's side, the whole board is in view at once" {
+  set_time_limit(120s)
+  tab = touch_screen_of((844, 390), "/?level=menace&case={each(1, 999_999)}")
+  expect tab.bounding_box(board).height > 320.0
+  for size in [(844, 390), (844, 320), (667, 375), (740, 360), (932, 430)] {
+    tab.resize(size.0, size.1)
+    expect is_in_view(tab, board, size)
+  }
+}
