@@ -90,7 +90,7 @@ fn runs_along(path: Str, curve: Curve) -> Bool {
 
 test "at every level, every layer and every print is drawn as the dog left it" {
   set_time_limit(120s)
-  (level, number) = (Level.all[each(0..4)], each(1, 2, 999_999))
+  (level, number) = (Level.all[each(0..5)], each(1, 2, 999_999))
   tab = open_tab("/?level={level.name}&case={number}")
   case = cases.generate(level, number)
   expect tab.count(css(".board .prints")) == level.stretches

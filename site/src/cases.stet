@@ -5,9 +5,10 @@ import ./curve { Curve }
 import ./geometry { Point }
 import ./levels { Level }
 import ./mystery { Mystery, Walk }
+import ./outlaw
 import ./wander { Leg, Wanderer }
 
-// After this many walks, the one that fits its level best will do.
+// After this many walks, the one that fits its level best will do, unless it's for an Outlaw.
 const patience = 1000
 
 pub type Number = Int where 1 <= it <= 999_999
@@ -43,6 +44,8 @@ pub fn Case.curve_of(self, step: Step) -> Curve {
 }
 
 pub fn generate(level: Level, number: Number) -> Case {
+  claim if level == :outlaw { outlaw.meets_the_rules(result.mystery) }
+
   dog = Dog.all[(number - 1 + Int(level)) % Dog.all.size]
   var rng = random.stream(number, Int(level)), wanderer = Wanderer()
   var best: Case? = none, least_misfit = Int.max_value(), tries = 0
@@ -51,6 +54,10 @@ pub fn generate(level: Level, number: Number) -> Case {
     tries += 1
     legs = wanderer.wander(edit rng, level.stretches) else continue
     found = case_of(dog, legs, pick_scuffs(edit rng, level)) else continue
+    if level == :outlaw {
+      if outlaw.qualifies(found.mystery) { return found } else { continue }
+    }
+
     misfit = level.misfit(found.mystery)
     if misfit < least_misfit {
       least_misfit = misfit

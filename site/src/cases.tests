@@ -9,7 +9,7 @@ import ./rebuttal { rebut }
 
 test "a case's picture has just what its evidence has" {
   set_time_limit(120s)
-  level = Level.all[each(0..4)]
+  level = Level.all[each(0..5)]
   found = generate(level, each(1, 2, 77, 4096, 999_999))
   evidence = found.mystery.evidence
   expect evidence.stretches.size == level.stretches and found.curves.size == level.stretches
@@ -25,9 +25,14 @@ test "a case's picture has just what its evidence has" {
 
 test "the first cases of each level fit it, and either verdict comes up" {
   set_time_limit(120s)
-  level = Level.all[each(0..4)]
+  level = Level.all[each(0..5)]
   mysteries = List.filled_by(10, index => generate(level, index + 1).mystery)
-  expect mysteries.all(it => level.misfit(it) == 0)
+  expect mysteries.all(it => if level == :outlaw {
+    outlaw.qualifies(it)
+  } else {
+    level.misfit(it) == 0
+  })
+
   expect 0 < mysteries.count(it => it.verdict == :cake_first) < 10
 }
 
@@ -60,11 +65,12 @@ table published(level: Level) -> Str {
   :scamp  => "a6869187 fd4670d0 951abbeb 7db6d352 198493d2 7ffabf59 3e7294bc 2ba54b64"
   :rascal => "c404a046 63642491 41f6c0b5 30273312 cdf9e692 7c9d013c f3331a09 1b5fed4c"
   :menace => "0199a4b3 d8dbe50b 1ce2e7f3 929d3a3c ff04fa8b 0e3641da b915ee0f 4646dcb6"
+  :outlaw => "5e80ea14 b13c614b 4263e44b 7642e786 8dfc0130 1ff600ac 8490c371 79759bba"
 }
 
 test "every level's numbers give the cases that they always have" {
   set_time_limit(120s)
-  level = Level.all[each(0..4)]
+  level = Level.all[each(0..5)]
   numbers: List<Number> = [1, 2, 3, 4, 5, 100, 65_537, 999_999]
   expect numbers.map(number => fingerprint(generate(level, number))).join(" ") == published(level)
 }
@@ -120,7 +126,7 @@ fn stray(case: Case, edit rng: Rng) -> Attempt {
 
 test "routes through real cases are judged as a plain model judges them" {
   set_time_limit(120s)
-  case = generate(Level.all[each(0..4)], each(5, 6, 7))
+  case = generate(Level.all[each(0..5)], each(5, 6, 7))
   var rng = random.new(1)
   for _ in 0..300 {
     attempt = stray(case, edit rng)
@@ -134,7 +140,7 @@ test "routes through real cases are judged as a plain model judges them" {
 
 test "whatever the route, a rejection speaks of the tracks at fault, and points at them" {
   set_time_limit(120s)
-  case = generate(Level.all[each(0..4)], each(5, 6, 7))
+  case = generate(Level.all[each(0..5)], each(5, 6, 7))
   var rng = random.new(2)
   for _ in 0..100 {
     attempt = stray(case, edit rng)

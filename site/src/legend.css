@@ -1,6 +1,7 @@
 .legend { display: flex; flex-wrap: wrap; grid-column: 1 / -1; gap: 1rem 1.75rem; }
-article { display: flex; flex: 1 1 17rem; align-items: center; gap: 0.8rem; }
+article { display: flex; flex: 1 1 15rem; align-items: center; gap: 0.8rem; }
 .stains { flex: 1.6 1 27rem; }
+.toes { flex: 1.5 1 22.5rem; }
 h2 { margin: 0; font-size: 1.05rem; }
 p { margin: 0; color: var(--muted-foreground); font-size: 0.875rem; line-height: 1.35; }
 

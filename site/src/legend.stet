@@ -23,7 +23,7 @@ pub view Legend() {
         </p>
       </div>
     </article>
-    <article>
+    <article class="toes">
       <div class="samples">
         <figure><Swatch prints={:plain}/><figcaption>"toes"</figcaption></figure>
         <figure>
@@ -32,7 +32,9 @@ pub view Legend() {
       </div>
       <div>
         <h2>"Toes point the way"</h2>
-        <p>"A Menace also leaves scuffs, which could go either way."</p>
+        <p>
+          "Scuffs could go either way. A Menace has some. An Outlaw scuffs all but its first and last stretches, so go by stains and overlaps."
+        </p>
       </div>
     </article>
   </section>

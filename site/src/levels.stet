@@ -4,12 +4,14 @@ import ./mystery { Mystery }
 import ./solver
 
 // The last three columns are how many wrong turnings of each kind a level asks for. The first
-// level asks for no traps at all, so that each of its turnings can be chosen on the spot.
+// level asks for no traps at all, so that each of its turnings can be chosen on the spot. An Outlaw
+// isn't measured this way, since it has to meet the rules in outlaw.stet.
 pub table Level | stretches: Int | scuffs: Int | stains: Int | overlaps: Int | traps: Int {
   puppy         | 11             | 0           | 1           | 1             | 0
   scamp         | 16             | 0           | 2           | 1             | 1
   rascal        | 20             | 0           | 2           | 2             | 2
   menace        | 23             | 6           | 3           | 2             | 3
+  outlaw        | 22             | 20          | 0           | 0             | 0
 }
 
 // The wrong turnings that the toes don't give away, by what does. A trap is one that no clue speaks

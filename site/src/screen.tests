@@ -277,3 +277,14 @@ test "on a phone's side, the whole board is in view at once" {
     expect is_in_view(tab, board, size)
   }
 }
+
+// On none of these is there room for a wider picker to take another row.
+test "the header has room for five levels, with the whole board under it" {
+  set_time_limit(120s)
+  (size, number) = each(((390, 664), 999_999), ((360, 640), 10), ((375, 667), 1000))
+  tab = touch_screen_of(size, "/?level=puppy&case={number}")
+  expect is_in_view(tab, board, size)
+  for level in ["puppy", "scamp", "rascal", "menace", "outlaw"] {
+    expect is_in_view(tab, level, size) and not tab.overflows_horizontally(level)
+  }
+}
