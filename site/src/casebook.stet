@@ -1,5 +1,6 @@
 // What's kept between visits: the work on each case, and the bones that it has earned.
 import json { Json }
+import ./arrows { Arrow, Ends }
 import ./cases { Number }
 import ./levels { Level }
 import ./spots { Spot }
@@ -19,6 +20,7 @@ pub data Notes {
 
   // This changes whenever `places` does. It's only compared with itself, so it may wrap round.
   revision: u32 = 0,
+  arrows: List<Arrow> = [],
 }
 
 pub data Casebook { latest: CaseId = CaseId {}, notes: Map<Text, Notes> = Map() }
@@ -52,7 +54,7 @@ pub fn Notes.slip(edit self, tracing: List<Spot>) {
     @paid_for.has(other) == (other == tracing or (old @paid_for).has(other))
   }
 
-  claim @bones == old @bones and @places == old @places
+  claim @bones == old @bones and @places == old @places and @arrows == old @arrows
 
   if @paid_for.has(tracing) { return }
   @paid_for.push(tracing)
@@ -61,7 +63,7 @@ pub fn Notes.slip(edit self, tracing: List<Spot>) {
 
 pub fn Notes.retrace(edit self, places: List<Spot>) {
   claim @places == places and @revision != old @revision
-  claim @slips == old @slips and @bones == old @bones
+  claim @slips == old @slips and @bones == old @bones and @arrows == old @arrows
   claim every other: List<Spot> {
     @paid_for.has(other)
       == ((old @paid_for).has(other) or (other == old @places and other.last() == Spot.basket))
@@ -82,8 +84,16 @@ pub fn Notes.solve(edit self) {
   }
 
   claim @slips == old @slips and @places == old @places and @paid_for == old @paid_for
+  claim @arrows == old @arrows
 
   if @bones == 0 { @bones = bones_for(@slips) }
+}
+
+// An arrow is free. It isn't a change to the tracing either, so an offer to put that back stands.
+pub fn Notes.mark(edit self, track: Ends) {
+  claim identical(self, Notes { ..old self, arrows: @arrows })
+
+  arrows.mark(edit @arrows, track)
 }
 
 pub fn Casebook.notes_on(self, id: CaseId) -> Notes { @notes.get(id.key()) else Notes {} }
