@@ -1,6 +1,7 @@
 // The case that's open, and all that a player can do to it.
 import router
 import storage
+import ./arrows { Ends }
 import ./attempt { Attempt, Hint }
 import ./casebook { CaseId, Casebook }
 import ./cases { Number }
@@ -30,6 +31,10 @@ pub var considered: Step? = none
 // that another has moved since, even if that one came back to the same place.
 var dropped_in: u32 = 0
 
+// While the pencil is on, the board takes arrows in place of steps.
+pub var is_pencil_on = false
+tested claim @has_pencil or not @is_pencil_on
+
 pub live notes = @book.notes_on(@id)
 pub live outcome = @attempt.outcome()
 pub live is_solved = @outcome is :solved(_)
@@ -40,6 +45,8 @@ pub live standing = @attempt.route[..standing_count()].list()
 pub live rebuttal = @objection.map(it => rebut(@case, @attempt.route, it))
 pub live can_have_hint = @outcome == :unfinished and @hint is none
 pub live can_put_back = @attempt.before_drop is not none and @notes.revision == @dropped_in
+pub live scuffed_tracks = arrows.scuffed_tracks(@case.mystery.evidence)
+pub live has_pencil = @outcome == :unfinished and not @scuffed_tracks.is_empty()
 
 // The stretches are numbered in the order that they were walked, so they mustn't be offered in it.
 pub live choices = @attempt.open_steps().sorted_by(step => step.to.label)
@@ -75,6 +82,7 @@ fn catch_up() {
   @hint = none
   @considered = none
   @attempt = newest
+  if not @has_pencil { @is_pencil_on = false }
 }
 
 // A tab that's frozen, or waiting behind the Back button, isn't told of other tabs' saves.
@@ -89,6 +97,7 @@ pub fn open(wanted: CaseId) {
   replay.stop()
   @hint = none
   @considered = none
+  @is_pencil_on = false
   @id = wanted
   @case = cases.generate(wanted.level, wanted.number)
   @attempt = resumed()
@@ -141,11 +150,25 @@ pub fn ask_for_hint() {
   count_slip()
 }
 
+pub fn switch_pencil() { @is_pencil_on = @has_pencil and not @is_pencil_on }
+
+// This marks the newest notes that are saved, so it keeps the arrows and steps of other tabs.
+pub fn mark(track: Ends) {
+  open_id = @id
+  @saved.change(it => {
+    it.latest = open_id
+    it.page_for(open_id).mark(track)
+  })
+}
+
+pub fn arrow_tip(track: Ends) -> Spot? { arrows.tip_of(@notes.arrows, track) }
+
 fn traced_places() -> List<Spot> { @attempt.route.map(step => step.to) }
 
 fn tracing_changed() {
   @hint = none
   @considered = none
+  if not @has_pencil { @is_pencil_on = false }
   (open_id, places) = (@id, traced_places())
   @saved.change(it => {
     it.latest = open_id

@@ -2,13 +2,14 @@
 import widgets/shortcuts { Command }
 import ./game
 
-type Action = turn(Int) | undo | put_back | hint
+type Action = turn(Int) | undo | put_back | hint | pencil
 
 const commands: List<Command<Action>> = List.filled_by(9, turning_command) + [
   Command { id: Action.undo, label: "Undo", keys: "backspace" },
   Command { id: Action.undo, label: "Undo", keys: "mod+z" },
   Command { id: Action.put_back, label: "Put it back", keys: "p" },
   Command { id: Action.hint, label: "Hint", keys: "h" },
+  Command { id: Action.pencil, label: "Pencil", keys: "a" },
 ]
 
 fn turning_command(index: Int) -> Command<Action> {
@@ -26,5 +27,6 @@ pub fn press(event: KeyEvent) {
     :undo => game.undo()
     :put_back => game.put_back()
     :hint => game.ask_for_hint()
+    :pencil => if not event.repeat { game.switch_pencil() }
   }
 }

@@ -1,9 +1,11 @@
 // The panel beside the board, which says how things stand and what can be done next.
 import icons { Icon }
+import ./arrows
 import ./clues { Step }
 import ./ending { Ending }
 import ./game
 import ./hint { HintNote }
+import ./pencil { Pencil }
 import ./picker { Prize }
 import ./scrolling
 import ./spotlight { CloseUp }
@@ -18,6 +20,7 @@ pub view Notebook() {
       <Prize/>
     </div>
     <Progress/>
+    if game.has_pencil { <Pencil/> }
     <div class="entry" tabindex="-1">
       match game.outcome {
         :unfinished => <Turning/>
@@ -109,6 +112,9 @@ view Choice(step: Step, number: Int) {
       "To the {step.to.label}"
       <small id="ahead-{step.stretch}">
         {words.prints_ahead(stretch, step)}
+        if stretch.is_scuffed and game.arrow_tip(arrows.ends_of(stretch)) is some(tip) {
+          ", your arrow points {if tip == step.to { "there" } else { "back" }}"
+        }
         <span class="sr-only">". {words.crossings_of(evidence, step.stretch)}"</span>
       </small>
     </span>

@@ -288,3 +288,19 @@ test "the header has room for five levels, with the whole board under it" {
     expect is_in_view(tab, level, size) and not tab.overflows_horizontally(level)
   }
 }
+
+test "a phone shows an Outlaw's header, its whole board and the pencil, all at once" {
+  set_time_limit(120s)
+  size = each((390, 800), (844, 390))
+  tab = touch_screen_of(size, "/?level=outlaw&case=1")
+  parts = ["puppy", "scamp", "rascal", "menace", "outlaw"].list()
+    + [css(".case-number"), css(".total"), board, css(".pencil label")]
+  for at, part in parts {
+    expect is_in_view(tab, part, size)
+    expect not parts[..at].any(other => tab.bounding_box(other).overlaps(tab.bounding_box(part)))
+  }
+
+  tab.tap(role(:switch, "Pencil"))
+  expect tab.count(css(".guesses button")) == 20 and is_in_view(tab, board, size)
+  expect is_in_view(tab, css(".pencil label"), size) and not tab.overflows_horizontally(css("html"))
+}
