@@ -1,7 +1,9 @@
 // The picture that the game is played on.
+import ./arrows { Ends }
 import ./clues
 import ./floor_plan { position }
 import ./game
+import ./marks
 import ./pen
 import ./places { Here, Places, Signpost }
 import ./replay
@@ -10,7 +12,7 @@ import ./scenery { Ground, GroundPatterns, Scenery }
 import ./screen
 import ./spotlight { Spotlight }
 import ./stroke { spot_reach }
-import ./tracks { PrintShapes, Track, Yarn, path_of }
+import ./tracks { PrintShapes, Track, Yarn, coordinates, path_of, placement_of }
 
 pub view Board() {
   <svg
@@ -31,6 +33,7 @@ pub view Board() {
       <Scenery/>
       if game.outcome == :unfinished { <Here/> }
       <Places/>
+      if not game.is_solved { <Arrows/> }
       if replay.frame is some(frame) { <Runner frame={frame}/> }
       <Signpost/>
       if game.rebuttal is some(rebuttal) {
@@ -72,4 +75,22 @@ view Tracks() {
       </Track>
     }
   </g>
+}
+
+view Arrows() {
+  for index, track in game.scuffed_tracks key index {
+    if game.arrow_tip(track) is some(tip) {
+      <Arrow track={track} is_backward={tip == track.first}/>
+    }
+  }
+}
+
+view Arrow(track: Ends, is_backward: Bool) {
+  live mark = marks.place_for(game.case, track)
+
+  <path
+    class="arrow"
+    d="M{marks.outline.map(coordinates).join("L")}z"
+    transform="{placement_of(@mark.pose)} scale({if is_backward { -@mark.scale } else { @mark.scale }})"
+  />
 }

@@ -22,6 +22,18 @@ pub fn prints_of(tab: BrowserTab, track: Str) -> List<Pose> {
   })
 }
 
+// Where one of the board's arrows stands. Its heading points to its tip, and is as long as its
+// scale.
+pub fn arrow_of(tab: BrowserTab, index: Int) -> Pose {
+  transform = tab.attribute(css(".arrow:nth-child({index + 1} of .arrow)"), "transform") else ""
+  [place, turn, scale] = transform.split_text(") ")
+      .list()
+      .map(it => (it.cut('(').1 else "").replace(")", ""))
+    else panic("an arrow is placed, turned and scaled")
+  angle = number_in(turn).to_radians()
+  Pose { point: point_in(place), heading: Point(angle.cos(), angle.sin()) * number_in(scale) }
+}
+
 pub fn point_in(text: Str) -> Point {
   (x, some(y)) = text.cut(' ') else panic("a point has two numbers")
   Point(number_in(x), number_in(y))

@@ -9,6 +9,9 @@ pub const height = 720.0
 pub const spot_radius = 38.0
 pub const track_width = 28.0
 
+// A track paints the floor again this far from its middle, and hides the earlier tracks there.
+pub const track_paint = track_width / 2.0 + 4.0
+
 pub table position(spot: Spot) -> Point {
   :doormat  => Point(84.0, 392.0)
   :basket   => Point(548.0, 104.0)

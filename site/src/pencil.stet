@@ -17,7 +17,7 @@ pub view Pencil() {
         <Icon name={icons.pencil}/>"Pencil"
       </label>
       <small>
-        if game.is_pencil_on { "Tap a scuffed track" } else { "Note your guesses" }
+        if game.is_pencil_on { "Tap a scuff" } else { "Note guesses" }
       </small>
       <kbd class="wide-only">"A"</kbd>
     </div>

@@ -1,7 +1,9 @@
 import json
 import test_tabs { BrowserTab, css, open_blank_tab, open_tab, role }
 import ./casebook { CaseId, Casebook, Notes }
+import ./cases { Number }
 import ./playing { choose, heading, traced }
+import ./drawing
 
 with test_tabs
 
@@ -121,13 +123,17 @@ test "arrows end neither a hint nor an offer, and two tabs share them" {
   other = open_tab(menace)
   for control in [switch, row(6)] { other.click(control) }
   both: List<Text> = ["toward the gnome", "toward the mud"]
-  for either in [tab, other] { expect guesses(either) == both and traced(either) == 3 }
+  for either in [tab, other] {
+    expect guesses(either) == both and traced(either) == 3
+    expect arrows_shown(either) == ["paint to gnome", "slippers to mud"]
+  }
 
   for control in ["Following case", switch] { tab.click(control) }
-  expect is_on(tab) and guesses(tab).is_empty()
+  expect is_on(tab) and guesses(tab).is_empty() and tab.count(css(".arrow")) == 0
   tab.click("Previous case")
   tab.reload()
   expect is_off(tab) and prize(tab) == "2 bones to earn"
+  expect arrows_shown(tab) == ["paint to gnome", "slippers to mud"]
   tab.click(switch)
   expect guesses(tab) == both
 }
@@ -163,4 +169,39 @@ test "an arrow leaves an older casebook's tracing, payments and bones as they we
     revision: 7,
     arrows: [arrows.Arrow { from: :slippers, to: :mud }],
   }
+}
+
+// The spot that each arrow on the board points toward, of the two that its track joins.
+fn arrows_shown(tab: BrowserTab, number: Number = 1) -> List<Text> {
+  case = cases.generate(:menace, number)
+  List.filled_by(tab.count(css(".board .arrow")), index => {
+    pose = drawing.arrow_of(tab, index)
+    stretch = case.curves.find_where(it => it.passes_within(pose.point, 1.0))
+      else panic("the arrow is on no track")
+    (curve, ends) = (case.curves[stretch], case.mystery.evidence.stretches[stretch])
+    is_with_the_dog =
+      curve.pose_at(curve.distance_along(pose.point)).heading.dot(pose.heading) > 0.0
+    (from, to) = if is_with_the_dog { (ends.from, ends.to) } else { (ends.to, ends.from) }
+    "{from.label} to {to.label}"
+  })
+}
+
+test "a wrong arrow costs nothing, is hidden once the case is closed, and outlasts Start over" {
+  set_time_limit(5m)
+  tab = open_tab(menace)
+  for control in [switch, row(6), switch] { tab.click(control) }
+  choose(tab, ["flour", "paint", "ball", "tulips", "mud"])
+  expect tab.has_text(css("[aria-label='To the slippers']"), "arrow points back")
+  choose(tab, ["slippers", "cake", "food bowl", "slippers", "laundry", "bath", "teddy", "cat"])
+  choose(tab, ["food bowl", "laundry", "teddy", "paint", "gnome", "ball", "mud", "cat", "flour"])
+  expect arrows_shown(tab) == ["slippers to mud"]
+  choose(tab, ["basket"])
+  expect tab.count(css(".runner")) == 1 and tab.count(css(".arrow")) == 0
+  tab.click("Skip to the verdict")
+  expect heading(tab) == "The cake fell before the bath" and prize(tab) == "3 bones earned"
+  expect tab.count(css(".arrow")) == 0
+  tab.click("Start over")
+  expect arrows_shown(tab) == ["slippers to mud"]
+  choose(tab, ["flour", "basket"])
+  expect heading(tab) == "It isn't nap time yet" and arrows_shown(tab) == ["slippers to mud"]
 }

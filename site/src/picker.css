@@ -25,3 +25,7 @@ nav { display: flex; flex-wrap: wrap; align-items: center; gap: 0.3rem 0.9rem; }
 @media (orientation: portrait) and (max-width: 500px) {
   .total { position: absolute; top: 0.8rem; right: 0.8rem; font-size: 1rem; }
 }
+
+@media (orientation: landscape) and (max-height: 500px) {
+  .segmented, .stepper { margin-inline: auto; }
+}

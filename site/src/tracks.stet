@@ -1,7 +1,7 @@
 // The paw prints.
 import ./clues { Stretch }
 import ./curve { Curve, Pose }
-import ./floor_plan { track_width }
+import ./floor_plan { track_paint, track_width }
 import ./gait { footfalls }
 import ./geometry { Point }
 import ./paws { Prints }
@@ -38,7 +38,7 @@ pub fn path_of(curve: Curve) -> Text {
 
 pub fn coordinates(point: Point) -> Text { "{point.x.to_fixed(1)} {point.y.to_fixed(1)}" }
 
-fn placement_of(pose: Pose) -> Text {
+pub fn placement_of(pose: Pose) -> Text {
   "translate({coordinates(pose.point)}) rotate({pose.heading.degrees().to_fixed(0)})"
 }
 
@@ -56,7 +56,7 @@ pub view Track(
 
   <Stained prints={stretch.prints}>
     <g class="band" stroke-dasharray={dashes_to(reach, curve)}>
-      <path d={@path} stroke="url(#ground)" stroke-width={track_width + 8.0}/>
+      <path d={@path} stroke="url(#ground)" stroke-width={2.0 * track_paint}/>
       <path class="edge" d={@path} stroke-width={track_width + 1.0}/>
       <path d={@path} stroke="url(#ground)" stroke-width={track_width - 2.0}/>
       <path class="smear" d={@path} stroke-width={track_width - 2.0}/>

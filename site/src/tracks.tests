@@ -5,7 +5,7 @@ import ./drawing { prints_of }
 import ./floor_plan { position }
 import ./gait { footfalls }
 import ./levels { Level }
-import ./photo { Photo, Screenshots }
+import ./photo { Color, Photo, Screenshots }
 import ./playing { choose }
 import ./reading { has_edge, has_gap, ink_of, read_print }
 import ./spots { Spot }
@@ -223,4 +223,47 @@ test "a scuff looks the same from either end" {
 
   expect marks.size > 200
   expect marks.all(mark => marks.any(other => (mark + other).length() < 1.2))
+}
+
+fn is_yellow(color: Color) -> Bool { color.r > 240 and color.g > 200 and color.b < 70 }
+
+// Outlaw 46 has a track so crowded that its arrow is smaller.
+test "every arrow is plain to see, beside the yarn and on a phone, and the clues can still be read" {
+  set_time_limit(10m)
+  (number, is_phone) = each((2, false), (46, true))
+  (tab, case) = (open_case(:outlaw, number), cases.generate(:outlaw, number))
+  names = case.mystery.real_walk[..6].map(step => "\"{step.to.name}\"").join(",")
+  drawn = case.mystery.evidence.stretches
+    .filter(it => it.is_scuffed)
+    .map(it => "\{\"from\":\"{it.from.name}\",\"to\":\"{it.to.name}\"}")
+  tab.store(
+    :local,
+    "casebook",
+    `{"notes":{"outlaw-`
+      + "{number}"
+      + `":{"places":[`
+      + names
+      + `],"arrows":[`
+      + drawn.join(",")
+      + "]}}}",
+  )
+  if is_phone { tab.resize(390, 844, pixel_ratio: 4.0) }
+  view = Photo.of(tab, "arrows-{number}", if is_phone { 4.0 } else { 2.0 }).inside(tab, ".board")
+  board = if is_phone { view.from(Point(720.0, 0.0), Point(0.0, 1.0)) } else { view }
+
+  expect tab.count(css(".arrow")) == 20
+  for index in 0..20 {
+    pose = drawing.arrow_of(tab, index)
+    arrow = board.from(pose.point, pose.heading)
+    inside = [Point(-17.0, 0.0), Point {}, Point(14.0, 0.0), Point(5.5, 7.0), Point(5.5, -7.0)]
+    expect inside.all(it => is_yellow(arrow.color_at(it)))
+    expect [7.0, -7.0].all(side => not is_yellow(arrow.color_at(Point(-5.5, side))))
+    expect [5.0, -5.0].all(side => arrow.color_at(Point(-10.0, side)).brightness() < 40)
+  }
+
+  for crossing in case.crossings { expect_crossing(board, case, crossing) }
+  for index in 6..22 {
+    readings = footfalls(case.curves[index]).map(it => read_print(board.from(it.point, it.heading)))
+    expect readings.has(look_of(case.mystery.evidence.stretches[index]))
+  }
 }

@@ -1,0 +1,86 @@
+// Where on its track an arrow is drawn.
+import ./arrows { Ends }
+import ./cases { Case }
+import ./clues { Step }
+import ./curve { Curve, Pose }
+import ./floor_plan { position, spot_radius, track_paint, track_width }
+import ./gait { footfalls }
+import ./geometry { Point }
+import ./spots { Spot }
+
+// The corners of an arrow that points right.
+pub const outline: List<Point> = [
+  Point(22.0, 0.0), Point(2.0, 13.0), Point(2.0, 5.0), Point(-22.0, 5.0),
+  Point(-22.0, -5.0), Point(2.0, -5.0), Point(2.0, -13.0),
+]
+
+// An arrow needs room for the line round it, and more than ample room is no better.
+const least_room = 2.0
+const ample_room = 12.0
+
+// The rim of a spot holds no clue, so an arrow that's short of room may lie on that.
+const spot_core = spot_radius - 6.0
+
+const print_reach = 11.0
+
+// `pose` heads for the second of the track's spots, and `scale` is under 1 on a crowded track.
+pub data Mark { pose: Pose, scale: F64 }
+
+pub fn place_for(case: Case, track: Ends) -> Mark {
+  stretch = case.mystery.evidence.stretches.find_where(it => it.joins(track.first, track.second))
+    else panic("an arrow is on one of the case's tracks")
+  place_on(case.curves[stretch], track, case.curves[..stretch], case.curves[stretch + 1..])
+}
+
+// This goes only by what the picture shows, so it's the same whichever way the track was walked.
+fn place_on(walked: Curve, track: Ends, earlier: [Curve], later: [Curve]) -> Mark {
+  is_from_first = walked.segments[0].from.distance_to(position(track.first)) < spot_radius
+  curve = if is_from_first { walked } else { walked.reversed() }
+  clear_prints = footfalls(curve).map(it => it.point).filter(print => {
+    later.all(it => not it.passes_within(print, track_paint + print_reach))
+  })
+
+  var best = Mark { pose: curve.pose_at(curve.length / 2.0), scale: 1.0 }
+  others = earlier + later
+  for scale in [1.0, 0.85, 0.7] {
+    best = best_at(scale, curve, others, clear_prints)
+    if room_round(best, others) >= least_room and prints_left(best, clear_prints) > 0 { break }
+  }
+
+  best
+}
+
+fn best_at(scale: F64, curve: Curve, others: [Curve], clear_prints: [Point]) -> Mark {
+  (middle, count) = (curve.middle(), (curve.length / 3.0).to_int_clamped(1, 1000))
+  marks = List.filled_by(count, index => Mark { pose: curve.pose_at(F64(index) * 3.0), scale })
+  marks.max_by(mark => {
+    (room, left) = (room_round(mark, others), prints_left(mark, clear_prints))
+    (left > 0, min(room, least_room), min(left, 2), room, -mark.pose.point.distance_to(middle))
+  }) else panic("a curve has a start")
+}
+
+// How many prints would still show the stain, whichever way the arrow pointed.
+fn prints_left(mark: Mark, prints: [Point]) -> Int {
+  prints.count(it => it.distance_to(mark.pose.point) > outline[0].x * mark.scale + print_reach)
+}
+
+// How far an arrow would be from the nearest spot or other track, whichever way it pointed.
+fn room_round(mark: Mark, others: [Curve]) -> F64 {
+  Pose { point: middle, heading } = mark.pose
+  near = others.filter(it => it.passes_within(middle, 50.0))
+  var room = ample_room
+  for corner in outline {
+    for way in [heading, -heading] {
+      point = middle + (way * corner.x + way.turned() * corner.y) * mark.scale
+      for other in near {
+        room = min(room, other.distance_to(point) - track_width / 2.0)
+      }
+
+      for spot in Spot.all {
+        room = min(room, position(spot).distance_to(point) - spot_core)
+      }
+    }
+  }
+
+  room
+}
