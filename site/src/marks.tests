@@ -1,5 +1,6 @@
 import ./cases { Number }
 import ./levels { Level }
+import ./stroke
 
 // Points round an arrow, about a unit apart.
 fn rim_of(mark: Mark, way: F64) -> List<Point> {
@@ -22,6 +23,7 @@ fn expect_room_for_arrows(case: Case) {
     mark = place_for(case, arrows.ends_of(stretch))
     rim = rim_of(mark, 1.0) + rim_of(mark, -1.0)
     expect case.curves[index].distance_to(mark.pose.point) < 0.1
+    expect stroke.scuffed_track_at(case, mark.pose.point) == arrows.ends_of(stretch)
     for other, curve in case.curves {
       expect other == index or rim.all(point => not curve.passes_within(point, 14.5))
     }
@@ -35,7 +37,7 @@ fn expect_room_for_arrows(case: Case) {
 }
 
 // The last four numbers have the most crowded tracks of the first 300.
-test "an arrow touches no other track, hides no spot, and leaves one of its own track's prints clear" {
+test "an arrow can be tapped, touches no other track, and leaves a print of its own track clear" {
   set_time_limit(5m)
   number: Number = each(List.filled_by(60, index => index + 1) + [125, 184, 216, 292])
   expect_room_for_arrows(cases.generate(each(Level.menace, Level.outlaw), number))

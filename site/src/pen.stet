@@ -1,4 +1,4 @@
-// The pointer, as it draws a stroke on the board.
+// The pointer, as it draws a stroke on the board, or an arrow if the pencil is on.
 import ./clues
 import ./game
 import ./geometry { Point }
@@ -20,23 +20,28 @@ pub var lead: Lead? = none
 fn aim(point: Point) -> Aim { aim_at(game.case, game.attempt, point) }
 
 pub fn put_down(pointer: Int, point: Point) {
-  if @press is some(other) and other.pointer != pointer {
-    @lead = none
-    return settle(:ignored)
-  }
-
+  if @press is some(other) and other.pointer != pointer { return abandon() }
   @press = Press { pointer, start: point }
 }
 
 pub fn move(pointer: Int, point: Point) {
   held = @press else return
   if held.pointer != pointer { return }
-  if held.gesture == :undecided and held.start.distance_to(point) > tap_slack { begin(held.start) }
+  has_strayed = held.start.distance_to(point) > tap_slack
+
+  // A drag does nothing while the pencil is on, even one that began before the key was pressed.
+  if game.is_pencil_on and (has_strayed or held.gesture == :drawing) { return abandon() }
+  if held.gesture == :undecided and has_strayed { begin(held.start) }
   if @press?.gesture == :drawing { follow(point) }
 }
 
 fn settle(gesture: Gesture) {
   if edit @press is some(press) { press.gesture = gesture }
+}
+
+fn abandon() {
+  @lead = none
+  settle(:ignored)
 }
 
 // Acts on the point where a tap or a drag came down.
@@ -75,6 +80,11 @@ pub fn lift(pointer: Int) {
   held = @press else return
   if held.pointer != pointer { return }
   is_tap = held.gesture == :undecided
+  if game.is_pencil_on {
+    if is_tap and stroke.scuffed_track_at(game.case, held.start) is some(track) { game.mark(track) }
+    return drop()
+  }
+
   if is_tap { begin(held.start) }
   if @lead is some(lead) and lead.step.from == game.attempt.here() {
     if is_tap or lead.reach > lead.length / 2.0 { game.go(lead.step.to) }

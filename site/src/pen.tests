@@ -1,5 +1,5 @@
 import test_tabs { BrowserTab, css, open_blank_tab, open_tab, wait }
-import ./cases
+import ./cases { Case }
 import ./floor_plan { position }
 import ./playing { choose, heading, traced }
 import ./spots { Spot }
@@ -299,4 +299,103 @@ test "picking up the yarn after a rejection can be put back, at no further cost"
     `"places":["teddy","paint","mud","cat","basket"],"slips":1,`
   )
   expect tab.name_of(css(".prize")) == "2 bones to earn"
+}
+
+fn track_between(case: Case, one: Spot, other: Spot) -> Int {
+  case.mystery.evidence.stretches.find_where(it => it.joins(one, other))
+    else panic("no track joins them")
+}
+
+fn along_track(case: Case, one: Spot, other: Spot, share: F64) -> Point {
+  curve = case.curves[track_between(case, one, other)]
+  curve.pose_at(curve.length * share).point
+}
+
+fn crossing_of(case: Case, top: (Spot, Spot), under: (Spot, Spot)) -> Point {
+  (upper, lower) = (track_between(case, top.0, top.1), track_between(case, under.0, under.1))
+  case.crossings.first_where(it => it.top == upper and it.under == lower)?.point
+    else panic("the first doesn't lie on the second")
+}
+
+// What the notebook says of each arrow that's on the board.
+fn arrows_in(tab: BrowserTab) -> Text {
+  said = tab.texts(css(".guesses button:has(.drawn) > *"))
+  expect tab.count(css(".board .arrow")) * 2 == said.size
+  said.join(" ")
+}
+
+test "with the pencil, taps on a scuffed track draw, reverse and erase its arrow, traced or not" {
+  set_time_limit(120s)
+  (tab, case) = (open_tab("/?level=menace&case=1"), cases.generate(:menace, 1))
+  places: List<Text> = ["flour", "paint", "ball", "tulips", "mud", "slippers"]
+  steps = each(0, 5, 6)
+  choose(tab, places[..steps])
+  tab.press("a")
+  for said in ["mud and slippers toward the mud", "mud and slippers toward the slippers", ""] {
+    tap(tab, along_track(case, :mud, :slippers, 0.8))
+    expect arrows_in(tab) == said
+  }
+
+  tap(tab, along_track(case, :gnome, :paint, 0.5))
+  expect arrows_in(tab) == "gnome and paint toward the gnome" and traced(tab) == steps
+  tab.press("a")
+  tap(tab, along_track(case, :gnome, :paint, 0.5))
+  tab.press("a")
+  expect arrows_in(tab) == "gnome and paint toward the gnome"
+}
+
+test "with the pencil, tracks with toes, spots, drags and pinches change nothing" {
+  set_time_limit(120s)
+  (tab, case) = (touch_screen_at("/?level=menace&case=1"), cases.generate(:menace, 1))
+  tab.press("a")
+  (scuff, bare_floor) = (along_track(case, :gnome, :paint, 0.5), Point(700.0, 60.0))
+  gestures: List<List<Point>> = [
+    [along_track(case, :doormat, :flour, 0.8)],
+    [position(:flour)],
+    [position(:gnome)],
+    [bare_floor],
+    [position(:doormat), position(:flour)],
+    [scuff, along_track(case, :gnome, :paint, 0.7), scuff],
+  ]
+  for points in gestures { finger_drag(tab, points) }
+  pinch(tab, scuff, bare_floor)
+  pinch(tab, bare_floor, scuff)
+  expect tab.stored(:local, "casebook") is none and traced(tab) == 0
+
+  // A finger's tap still draws, though it shakes and lands just beside the track.
+  finger_drag(tab, [scuff + Point(0.0, 22.0), scuff + Point(5.0, 30.0)])
+  expect arrows_in(tab) == "gnome and paint toward the gnome"
+}
+
+test "at a crossing, the pencil marks only the track on top" {
+  set_time_limit(120s)
+  (tab, case) = (open_tab("/?level=menace&case=1"), cases.generate(:menace, 1))
+  tab.press("a")
+  tap(tab, crossing_of(case, (:mud, :slippers), (:flour, :paint)))
+  expect arrows_in(tab) == "mud and slippers toward the mud"
+
+  // The second point is on the middle of the track beneath, and off the middle of the one on top.
+  beneath = case.curves[track_between(case, :mud, :slippers)]
+  crossing = crossing_of(case, (:cat, :teddy), (:mud, :slippers))
+  for point in [crossing, beneath.pose_at(beneath.distance_along(crossing) + 11.0).point] {
+    tap(tab, point)
+    expect arrows_in(tab) == "mud and slippers toward the mud"
+  }
+
+  tab.visit("/?level=menace&case=7")
+  tab.press("a")
+  tap(tab, crossing_of(cases.generate(:menace, 7), (:cat, :slippers), (:flour, :teddy)))
+  expect arrows_in(tab) == "cat and slippers toward the cat"
+}
+
+test "switching the pencil on in the middle of a stroke ends the stroke" {
+  set_time_limit(120s)
+  (tab, case) = (open_tab("/?level=menace&case=1"), cases.generate(:menace, 1))
+  press_and_drag(tab, [:doormat])
+  point_at(tab, along_track(case, :doormat, :flour, 0.8))
+  expect tab.count(css(".lead")) == 1
+  tab.press("a")
+  if each(true, false) { point_at(tab, position(:flour)) }
+  tab.pointer_up()
+  expect traced(tab) == 0 and tab.count(css(".lead")) == 0 and arrows_in(tab) == ""
 }

@@ -1,8 +1,9 @@
 // Works out what a pointer on the board is asking for.
+import ./arrows { Ends }
 import ./attempt { Attempt }
 import ./cases { Case }
 import ./clues { Step }
-import ./floor_plan { position, spot_radius, track_width }
+import ./floor_plan { position, spot_radius, track_paint, track_width }
 import ./geometry { Point }
 import ./spots { Spot }
 
@@ -41,4 +42,19 @@ fn lead_at(case: Case, attempt: Attempt, point: Point) -> Lead? {
   step = try near.min_by(step => case.curves[step.stretch].distance_to(point))
   curve = case.curve_of(step)
   Lead { step, reach: curve.distance_along(point), length: curve.length }
+}
+
+// The track that a tap of the pencil means, unless that has toes.
+pub fn scuffed_track_at(case: Case, point: Point) -> Ends? {
+  if spot_at(point) is not none { return none }
+  stretch = case.mystery.evidence.stretches[try track_at(case, point)]
+  if stretch.is_scuffed { arrows.ends_of(stretch) } else { none }
+}
+
+// The track that shows at a point, which is the last one painted there, or else the nearest.
+fn track_at(case: Case, point: Point) -> Int? {
+  distances = case.curves.map(curve => curve.distance_to(point))
+  if distances.find_last_where(it => it < track_paint) is some(top) { return top }
+  least = try distances.min()
+  if least < track_reach { distances.find(least) } else { none }
 }
