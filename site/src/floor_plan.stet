@@ -7,6 +7,10 @@ pub const height = 720.0
 
 // Tracks end at this distance from the middle of a spot.
 pub const spot_radius = 38.0
+
+// A spill is drawn a little wider than that, and reaches this far.
+pub const spot_edge = spot_radius + 4.0
+
 pub const track_width = 28.0
 
 // A track paints the floor again this far from its middle, and hides the earlier tracks there.

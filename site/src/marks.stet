@@ -3,10 +3,9 @@ import ./arrows { Ends }
 import ./cases { Case }
 import ./clues { Step }
 import ./curve { Curve, Pose }
-import ./floor_plan { position, spot_radius, track_paint, track_width }
+import ./floor_plan { position, spot_edge, spot_radius, track_paint, track_width }
 import ./gait { footfalls }
 import ./geometry { Point }
-import ./spots { Spot }
 
 // The corners of an arrow that points right.
 pub const outline: List<Point> = [
@@ -17,9 +16,6 @@ pub const outline: List<Point> = [
 // An arrow needs room for the line round it, and more than ample room is no better.
 const least_room = 2.0
 const ample_room = 12.0
-
-// The rim of a spot holds no clue, so an arrow that's short of room may lie on that.
-const spot_core = spot_radius - 6.0
 
 const print_reach = 11.0
 
@@ -42,7 +38,7 @@ fn place_on(walked: Curve, track: Ends, earlier: [Curve], later: [Curve]) -> Mar
 
   var best = Mark { pose: curve.pose_at(curve.length / 2.0), scale: 1.0 }
   others = earlier + later
-  for scale in [1.0, 0.85, 0.7] {
+  for scale in [1.0, 0.85, 0.7, 0.6] {
     best = best_at(scale, curve, others, clear_prints)
     if room_round(best, others) >= least_room and prints_left(best, clear_prints) > 0 { break }
   }
@@ -50,13 +46,22 @@ fn place_on(walked: Curve, track: Ends, earlier: [Curve], later: [Curve]) -> Mar
   best
 }
 
+// A spot holds no clue, so an arrow that's short of room may reach onto its rim. But its middle
+// stays off the spot, where a tap on it would do nothing.
 fn best_at(scale: F64, curve: Curve, others: [Curve], clear_prints: [Point]) -> Mark {
-  (middle, count) = (curve.middle(), (curve.length / 3.0).to_int_clamped(1, 1000))
-  marks = List.filled_by(count, index => Mark { pose: curve.pose_at(F64(index) * 3.0), scale })
-  marks.max_by(mark => {
+  margin = spot_edge + 1.0
+  span = curve.length - 2.0 * margin
+  gaps = (span / 3.0).to_int_clamped(1, 1000)
+  distances = List.filled_by(gaps + 1, index => margin + span * F64(index) / F64(gaps))
+  best = distances.max_by(distance => {
+    mark = Mark { pose: curve.pose_at(distance), scale }
     (room, left) = (room_round(mark, others), prints_left(mark, clear_prints))
-    (left > 0, min(room, least_room), min(left, 2), room, -mark.pose.point.distance_to(middle))
-  }) else panic("a curve has a start")
+    from_end = min(distance, curve.length - distance)
+    comfort = min(room, from_end - spot_radius - outline[0].x * scale)
+    (left > 0, min(room, least_room), min(left, 2), comfort, from_end)
+  }) else panic("there are at least two distances")
+
+  Mark { pose: curve.pose_at(best), scale }
 }
 
 // How many prints would still show the stain, whichever way the arrow pointed.
@@ -64,7 +69,7 @@ fn prints_left(mark: Mark, prints: [Point]) -> Int {
   prints.count(it => it.distance_to(mark.pose.point) > outline[0].x * mark.scale + print_reach)
 }
 
-// How far an arrow would be from the nearest spot or other track, whichever way it pointed.
+// How far an arrow would be from the nearest other track, whichever way it pointed.
 fn room_round(mark: Mark, others: [Curve]) -> F64 {
   Pose { point: middle, heading } = mark.pose
   near = others.filter(it => it.passes_within(middle, 50.0))
@@ -74,10 +79,6 @@ fn room_round(mark: Mark, others: [Curve]) -> F64 {
       point = middle + (way * corner.x + way.turned() * corner.y) * mark.scale
       for other in near {
         room = min(room, other.distance_to(point) - track_width / 2.0)
-      }
-
-      for spot in Spot.all {
-        room = min(room, position(spot).distance_to(point) - spot_core)
       }
     }
   }

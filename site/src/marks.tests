@@ -1,5 +1,6 @@
 import ./cases { Number }
 import ./levels { Level }
+import ./spots { Spot }
 import ./stroke
 
 // Points round an arrow, about a unit apart.
@@ -28,7 +29,7 @@ fn expect_room_for_arrows(case: Case) {
       expect other == index or rim.all(point => not curve.passes_within(point, 14.5))
     }
 
-    expect Spot.all.all(spot => rim.all(point => position(spot).distance_to(point) > 32.0))
+    expect Spot.all.all(spot => rim.all(point => position(spot).distance_to(point) > 20.0))
     expect footfalls(case.curves[index]).any(print => {
       rim.all(point => point.distance_to(print.point) > 10.5)
         and case.curves[index + 1..].all(later => not later.passes_within(print.point, 29.0))
@@ -36,10 +37,10 @@ fn expect_room_for_arrows(case: Case) {
   }
 }
 
-// The last four numbers have the most crowded tracks of the first 300.
+// The last six numbers have some of the most crowded tracks of the first 2,000.
 test "an arrow can be tapped, touches no other track, and leaves a print of its own track clear" {
   set_time_limit(5m)
-  number: Number = each(List.filled_by(60, index => index + 1) + [125, 184, 216, 292])
+  number: Number = each(List.filled_by(60, index => index + 1) + [125, 184, 216, 292, 877, 1499])
   expect_room_for_arrows(cases.generate(each(Level.menace, Level.outlaw), number))
 }
 

@@ -1,6 +1,6 @@
 .pencil { display: grid; gap: 0.4rem; }
 .switch, label { display: flex; align-items: center; gap: 0.45rem; }
-label { flex: none; align-self: stretch; margin: 0; font-weight: 600; }
+label { flex: none; align-self: stretch; margin: -0.4rem 0; padding-block: 0.4rem; font-weight: 600; }
 small { color: var(--muted-foreground); font-size: 0.8rem; font-weight: 400; }
 .switch small { margin-left: auto; }
 

@@ -3,7 +3,7 @@ import ./arrows { Ends }
 import ./attempt { Attempt }
 import ./cases { Case }
 import ./clues { Step }
-import ./floor_plan { position, spot_radius, track_paint, track_width }
+import ./floor_plan { position, spot_edge, spot_radius, track_paint, track_width }
 import ./geometry { Point }
 import ./spots { Spot }
 
@@ -32,8 +32,8 @@ pub fn aim_at(case: Case, attempt: Attempt, point: Point) -> Aim {
   if attempt.route.last()?.from == spot { :back } else { :elsewhere(spot) }
 }
 
-pub fn spot_at(point: Point) -> Spot? {
-  Spot.all.first_where(spot => position(spot).distance_to(point) <= spot_reach)
+pub fn spot_at(point: Point, reach: F64 = spot_reach) -> Spot? {
+  Spot.all.first_where(spot => position(spot).distance_to(point) <= reach)
 }
 
 fn lead_at(case: Case, attempt: Attempt, point: Point) -> Lead? {
@@ -46,7 +46,7 @@ fn lead_at(case: Case, attempt: Attempt, point: Point) -> Lead? {
 
 // The track that a tap of the pencil means, unless that has toes.
 pub fn scuffed_track_at(case: Case, point: Point) -> Ends? {
-  if spot_at(point) is not none { return none }
+  if spot_at(point, reach: spot_edge) is not none { return none }
   stretch = case.mystery.evidence.stretches[try track_at(case, point)]
   if stretch.is_scuffed { arrows.ends_of(stretch) } else { none }
 }
