@@ -62,6 +62,10 @@ Every Outlaw meets these four rules. The generator never settles for less.
 - At three or more of the solution's steps, a wrong way that doesn't enter the basket contradicts no
   clue yet.
 
+Each of the first 200 opens within three seconds on a desktop. The slowest is Outlaw 156, at 2.2
+seconds, and the median is 0.9. That's from following a link to the first frame of the board, for the
+built site in headless Chromium on four cores. The search has no limit, so a later number can take longer.
+
 ### The pencil
 
 - A Menace or an Outlaw has a Pencil switch while its tracing is unfinished. It goes off at the
@@ -77,6 +81,7 @@ Every Outlaw meets these four rules. The generator never settles for less.
 - They're saved with their case, and two tabs share them. No change to the tracing erases them.
   They're hidden while the case is closed or replaying.
 - An arrow is plain to see, isn't like a print, and hides neither a crossing nor its track's stain.
+  On a crowded track it's smaller, and may reach onto the rim of a spot.
 
 ## What's proved
 
@@ -107,6 +112,15 @@ For every case and every tracing:
   been paid for. The count stops at 255, and no move or solving forgets a payment.
 - The first solving earns three, two or one bones by the count of hints and rejections, and a later
   one changes nothing.
+- Every Outlaw that the generator gives meets the level's four rules. So it has exactly one solution,
+  and its verdict needs both the stains and the overlaps. Each walk is put to a proved check, and
+  thrown away if it fails. That some walk passes is only tested.
+- The pencil's list has each scuffed track once, in alphabetical order, and names a track the same
+  whichever way it was walked.
+- Marking a track draws its arrow toward the first spot, then reverses it, then erases it, and leaves
+  every other track's arrow alone.
+- Marking changes nothing in a case's notes but the arrows, so not the tracing, the payments or the
+  bones. No move, payment or solving changes the arrows. The judge and the hints are never given them.
 
 Judging a tracing and finding a hint always end, and never panic. The rest holds as long as the call
 returns. The small helpers that the claims share with the code, such as where a route ends, have
@@ -118,7 +132,8 @@ lies, or of whether the page calls the rules at the right times and with the rig
 ## What's only tested
 
 - That the generator finds a case, and that it suits its level. If a thousand tries give no perfect
-  fit, it takes the nearest, and the page stands still for a few seconds meanwhile.
+  fit, it takes the nearest, and the page stands still for a few seconds meanwhile. For an Outlaw it
+  goes on trying. Outlaw 1 to 200 and 999999 are found, and held against a plain model of the rules.
 - That a number always gives the same case. Eight cases of each level are pinned, with their dogs,
   clues and curves, and so are two that take nearly all of the tries, or all. So is a saved casebook.
 - That tracks touch only at spots and at recorded crossings, that later tracks leave each one a print
@@ -137,6 +152,13 @@ lies, or of whether the page calls the rules at the right times and with the rig
   hints and rejections can count once more.
 - Which controls offer "Put it back", that it's saved and leaves the bones alone, and that another
   tab's move ends the offer.
+- When the pencil is on, which track a tap means, that the board then takes no step, and that arrows
+  are saved, shared between tabs, shown and put into words. As with tracings, two tabs that save
+  within a few milliseconds of each other can lose one change, since a browser's storage has no lock.
+- That an arrow touches no other track and leaves a print clear, in 66 Menaces and 66 Outlaws, and
+  that its place doesn't tell the track's direction. For two Outlaws, one of them on a phone, the
+  tests read every arrow from the pixels, with the crossings and the untraced tracks' stains.
+- That "Start here" is clear of every line that a track could take, and where a link leads.
 - That the ending speaks of another route only when there is one. The proof that every solution is
   found doesn't say that each is counted once.
 - That a rejection comes into view on five sizes of screen, and that the board stays put while a finger
@@ -152,12 +174,12 @@ It's all in site/src.
 
 | Part | Files |
 |-|-|
-| The rules, and their proofs | spots, paws, clues, solver, mystery, parity, attempt |
+| The rules, and their proofs | spots, paws, clues, solver, mystery, parity, attempt, outlaw, arrows |
 | Making a case | geometry, curve, floor_plan, lanes, wander, levels, cases |
-| Words, gestures and timing, as plain functions | words, rebuttal, story, stroke, timeline, casebook |
+| Words, gestures and timing, as plain functions | words, rebuttal, story, stroke, marks, timeline, casebook |
 | The page's state | game, pen, keys, replay, screen, scrolling |
 | The board | board, tracks, gait, places, props, scenery, dog, runner, spotlight |
-| Around the board | app, picker, notebook, hint, ending, legend |
+| Around the board | app, picker, notebook, pencil, hint, ending, legend |
 | The tests' helpers | samples, playing, drawing, photo, reading, host/screenshots.mjs |
 
 Links and saved tracings name a case by its level and number. So any change to the floor plan or the
@@ -167,4 +189,5 @@ The page uses Stet's look, icons, tooltips and shortcuts. It leaves out extra/zo
 pans when it's dragged and here a drag is the stroke, so a pinch is left to the browser. It leaves out
 extra/undo, since a tracing is its own history and only one drop is kept. "Put it back" isn't a
 toast, since the offer has to stay until the tracing changes, and a toast would lie over the board or
-the notebook's buttons all that time.
+the notebook's buttons all that time. The pencil's list isn't an extra/data_table, since it's one
+column of buttons in a fixed order.
