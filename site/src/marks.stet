@@ -3,9 +3,10 @@ import ./arrows { Ends }
 import ./cases { Case }
 import ./clues { Step }
 import ./curve { Curve, Pose }
-import ./floor_plan { position, spot_edge, spot_radius, track_paint, track_width }
+import ./floor_plan { position, spot_edge, spot_radius, track_paint }
 import ./gait { footfalls }
 import ./geometry { Point }
+import ./stroke
 
 // The corners of an arrow that points right.
 pub const outline: List<Point> = [
@@ -14,8 +15,8 @@ pub const outline: List<Point> = [
 ]
 
 // An arrow needs room for the line round it, and more than ample room is no better.
-const least_room = 2.0
-const ample_room = 12.0
+const least_room = 1.5
+const ample_room = 8.0
 
 const print_reach = 11.0
 
@@ -49,17 +50,18 @@ fn place_on(walked: Curve, track: Ends, earlier: [Curve], later: [Curve]) -> Mar
 // A spot holds no clue, so an arrow that's short of room may reach onto its rim. But its middle
 // stays off the spot, where a tap on it would do nothing.
 fn best_at(scale: F64, curve: Curve, others: [Curve], clear_prints: [Point]) -> Mark {
-  margin = spot_edge + 1.0
-  span = curve.length - 2.0 * margin
-  gaps = (span / 3.0).to_int_clamped(1, 1000)
-  distances = List.filled_by(gaps + 1, index => margin + span * F64(index) / F64(gaps))
+  count = (curve.length / 2.0).to_int_clamped(1, 1000)
+  distances = List.filled_by(count, index => F64(index) * 2.0).filter(distance => {
+    stroke.spot_at(curve.pose_at(distance).point, reach: spot_edge) is none
+  })
+
   best = distances.max_by(distance => {
     mark = Mark { pose: curve.pose_at(distance), scale }
     (room, left) = (room_round(mark, others), prints_left(mark, clear_prints))
     from_end = min(distance, curve.length - distance)
     comfort = min(room, from_end - spot_radius - outline[0].x * scale)
     (left > 0, min(room, least_room), min(left, 2), comfort, from_end)
-  }) else panic("there are at least two distances")
+  }) else panic("some of every track is in the open")
 
   Mark { pose: curve.pose_at(best), scale }
 }
@@ -69,7 +71,8 @@ fn prints_left(mark: Mark, prints: [Point]) -> Int {
   prints.count(it => it.distance_to(mark.pose.point) > outline[0].x * mark.scale + print_reach)
 }
 
-// How far an arrow would be from the nearest other track, whichever way it pointed.
+// How far an arrow would be from the nearest other track, whichever way it pointed. The strip of
+// floor beside a track counts as part of it, since that shows which is on top at a crossing.
 fn room_round(mark: Mark, others: [Curve]) -> F64 {
   Pose { point: middle, heading } = mark.pose
   near = others.filter(it => it.passes_within(middle, 50.0))
@@ -77,9 +80,7 @@ fn room_round(mark: Mark, others: [Curve]) -> F64 {
   for corner in outline {
     for way in [heading, -heading] {
       point = middle + (way * corner.x + way.turned() * corner.y) * mark.scale
-      for other in near {
-        room = min(room, other.distance_to(point) - track_width / 2.0)
-      }
+      for other in near { room = min(room, other.distance_to(point) - track_paint) }
     }
   }
 
