@@ -51,6 +51,21 @@ inspector can spoil a case, since the tracks are painted in the order that they 
 The brief leaves the toes, the scuffs, the length of a stain, the hints and the bones open, so those
 are this page's choices. So is throwing away any walk whose clues would allow both verdicts.
 
+### A hint's reasons
+
+- While a hint shows the way on, the notebook crosses out each wrong turning, which is one after which
+  no route can be finished. So where a case has several solutions, a turning that begins another of
+  them isn't crossed out, though the hint names only one.
+- Each says why, with the first of these that applies: the toes point the other way; the prints aren't
+  what the paws would leave; it lies on an untraced track, the one that a rejection would name; it
+  leads to the basket too soon; or there's no clue yet, but it's a dead end.
+- A crossed-out turning keeps its place, its key and its words about prints and arrows, and can still
+  be taken. It stays easy to read, on a phone too, and a screen reader gets its reason.
+- A hint that sends the player back crosses out nothing. It gives the reason against the step that
+  lost the scent, from the same list, as things stood at that step.
+- The reasons come and go with their hint, cost nothing more, and aren't shown on the board. Without a
+  hint, no turning is crossed out or given a reason.
+
 ### The Outlaw
 
 Every Outlaw meets these four rules. The generator never settles for less.
