@@ -2,6 +2,7 @@
 import ./clues { Objection, Step, agrees_up_to, is_solution, is_stroke, is_true_of }
 import ./mystery { Mystery, Verdict, verdict_of }
 import ./parity
+import ./reasons { Reason, is_first_reason, reason_against }
 import ./solver { begins_with }
 import ./spots { Spot }
 
@@ -21,8 +22,13 @@ pub type Attempt {
 
 pub type Outcome = unfinished | rejected(Objection) | solved(Verdict)
 
-// What the dog's scent says: the step to take next, or how many steps are worth keeping.
-pub type Hint = onward(Step) | astray(keep: Int)
+pub data WrongTurning { step: Step, reason: Reason }
+
+// What the dog's scent says: the step to take next and what's wrong with the others, or how many
+// steps are worth keeping and what's wrong with the one after those.
+pub type Hint =
+  | onward(step: Step, crossed_out: List<WrongTurning>)
+  | astray(keep: Int, reason: Reason)
 
 pub fn Attempt.new(take mystery: Mystery) -> Attempt {
   claim result.mystery == mystery and result.route.is_empty() and result.before_drop is none
@@ -202,11 +208,16 @@ proof fn parts_early(attempt: Attempt, solution: [Step], shared: Size) {
 
 // It's none only when there's nothing left to do.
 pub fn Attempt.hint(self) -> Hint? {
-  claim if result is some(:onward(step)) { @can_be_finished(@route + [step]) }
-  claim if result is some(:astray(keep)) {
+  claim if result is some(:onward(step, _)) { @can_be_finished(@route + [step]) }
+  claim if result is some(:astray(keep, _)) {
     0 <= keep < @route.size
       and @can_be_finished(@route[..keep])
       and not @can_be_finished(@route[..keep + 1])
+  }
+
+  claim if result is some(:onward(_, crossed_out)) { @are_the_wrong_turnings(crossed_out) }
+  claim if result is some(:astray(keep, reason)) {
+    is_first_reason(reason, @mystery.evidence, @route[..keep], @route[keep])
   }
 
   claim (result is none) == is_solution(@mystery.evidence, @route)
@@ -215,9 +226,39 @@ pub fn Attempt.hint(self) -> Hint? {
 
   nearest = @nearest_solution()
   keep = shared_steps(nearest, @route)
-  if keep < @route.size { return :astray(keep) }
+  if keep < @route.size {
+    return :astray(keep, reason_against(@mystery.evidence, @route[..keep], @route[keep]))
+  }
 
-  :onward(try nearest.get(keep))
+  :onward(try nearest.get(keep), @wrong_turnings())
+}
+
+// Whether these are just the turnings after which no route can be finished, each with its reason.
+spec fn Attempt.are_the_wrong_turnings(self, turnings: [WrongTurning]) -> Bool {
+  (every step: Step {
+    (any turning in turnings { turning.step == step })
+      == (solver.is_open(@mystery.evidence, @route, step) and not @can_be_finished(@route + [step]))
+  })
+    and every turning in turnings {
+      is_first_reason(turning.reason, @mystery.evidence, @route, turning.step)
+    }
+}
+
+// A case can have several solutions, so a turning isn't wrong just because the hint names another.
+fn Attempt.wrong_turnings(self) -> List<WrongTurning> {
+  claim @are_the_wrong_turnings(result)
+
+  @open_steps()
+    .filter(step => not @leads_to_a_solution(step))
+    .map(step => WrongTurning { step, reason: reason_against(@mystery.evidence, @route, step) })
+}
+
+fn Attempt.leads_to_a_solution(self, step: Step) -> Bool {
+  claim result == @can_be_finished(@route + [step])
+
+  @mystery.solutions.any(
+    it => shared_steps(it, @route) == @route.size and it.get(@route.size) == step
+  )
 }
 
 // The solution that the tracing follows furthest.

@@ -31,9 +31,20 @@ test "a tracing is judged only when it reaches the basket" {
 }
 
 test "a hint names the wrong turning, even before any clue speaks against it" {
-  expect traced([:cat]).hint() == :onward(Step { stretch: 1, from: :cat, to: :cake })
-  expect traced([:cat, :bath]).hint() == :astray(1)
+  expect traced([:cat]).hint() is some(:onward(step, _))
+    and step == Step { stretch: 1, from: :cat, to: :cake }
+  expect traced([:cat, :bath]).hint() == :astray(1, :dead_end)
   expect traced(samples.cake_first).hint() is none
+}
+
+test "a hint gives a reason against each wrong turning" {
+  :onward(_, crossed_out) = traced([:cat]).hint() else panic("the tracing is right so far")
+  expect crossed_out.map(it => (it.step.to, it.reason)) == [
+    (:bowl, :contradicts(:toes)),
+    (:bath, :dead_end),
+    (:teddy, :contradicts(:toes)),
+    (:basket, :early_nap),
+  ]
 }
 
 test "nobody gets stuck short of the basket, and hints finish any tracing" (turnings: List<u8>) {
@@ -46,8 +57,8 @@ test "nobody gets stuck short of the basket, and hints finish any tracing" (turn
 
   while attempt.hint() is some(hint) {
     match hint {
-      :onward(step) => expect attempt.go(step.to)
-      :astray(keep) => attempt.rewind(keep)
+      :onward(step, _) => expect attempt.go(step.to)
+      :astray(keep, _) => attempt.rewind(keep)
     }
   }
 

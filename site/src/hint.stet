@@ -7,8 +7,8 @@ import ./spots { Spot }
 // The spot that a hint points at: the one to go on to, or the one to go back to.
 pub fn spot_of(hint: Hint) -> Spot {
   match hint {
-    :onward(step) => step.to
-    :astray(keep) => clues.end_of(game.attempt.route[..keep])
+    :onward(step, _) => step.to
+    :astray(keep, _) => clues.end_of(game.attempt.route[..keep])
   }
 }
 
@@ -17,8 +17,10 @@ pub view HintNote() {
     if game.hint is some(hint) {
       <div class="hint">
         match hint {
-          :onward(_) => <p>"So far, so good. The scent leads on to the {spot_of(hint).label}."</p>
-          :astray(keep) => {
+          :onward(_, _) => <p>
+            "So far, so good. The scent leads on to the {spot_of(hint).label}."
+          </p>
+          :astray(keep, _) => {
             <p>"You lost the scent at the {spot_of(hint).label}, on step {keep + 1}."</p>
             <button class="small" on.click={game.drop_after(keep)}>"Go back there"</button>
           }

@@ -47,7 +47,7 @@ pub view Signpost() {
   if game.hint is some(given) {
     <Flag
       spot={hint.spot_of(given)}
-      words={if given is :onward(_) { "This way" } else { "Look again" }}
+      words={if given is :onward(_, _) { "This way" } else { "Look again" }}
     />
   } else if game.attempt.route.is_empty() and pen.lead is none {
     <StartFlag/>

@@ -1,5 +1,6 @@
 // What the notebook says about the clues.
 import ./clues { Evidence, Step, Stretch }
+import ./reasons { Reason }
 
 // The spots are named in a fixed order, which says nothing about the way that the dog went.
 pub fn track_name(stretch: Stretch) -> Text {
@@ -19,6 +20,18 @@ pub fn prints_ahead(stretch: Stretch, step: Step) -> Text {
   }
 
   "{stretch.prints.label()}, {toes}"
+}
+
+// What a hint says against a wrong turning.
+pub fn why_not(evidence: Evidence, reason: Reason) -> Text {
+  match reason {
+    :contradicts(:toes) => "The toes point the other way."
+    :contradicts(:stain(carried)) => "The prints should be {carried.label()}."
+    :contradicts(:overlap(under)) =>
+      "It lies on {track_name(evidence.stretches[under])}, which has to come first."
+    :contradicts(:left_over(_)) | :early_nap => "It isn't nap time yet."
+    :dead_end => "No clue yet, but it's a dead end."
+  }
 }
 
 // A stretch's crossings, for someone who can't see them.
