@@ -3,6 +3,7 @@ import ./attempt { Hint }
 import ./clues
 import ./game
 import ./spots { Spot }
+import ./words
 
 // The spot that a hint points at: the one to go on to, or the one to go back to.
 pub fn spot_of(hint: Hint) -> Spot {
@@ -20,8 +21,9 @@ pub view HintNote() {
           :onward(_, _) => <p>
             "So far, so good. The scent leads on to the {spot_of(hint).label}."
           </p>
-          :astray(keep, _) => {
+          :astray(keep, reason) => {
             <p>"You lost the scent at the {spot_of(hint).label}, on step {keep + 1}."</p>
+            <p>{words.why_not(game.case.mystery.evidence, reason)}</p>
             <button class="small" on.click={game.drop_after(keep)}>"Go back there"</button>
           }
         }
