@@ -1,6 +1,6 @@
 // The hint that a player has asked for.
 import ./attempt { Hint }
-import ./clues
+import ./clues { Step }
 import ./game
 import ./spots { Spot }
 import ./words
@@ -11,6 +11,13 @@ pub fn spot_of(hint: Hint) -> Spot {
     :onward(step, _) => step.to
     :astray(keep, _) => clues.end_of(game.attempt.route[..keep])
   }
+}
+
+// Why a turning is crossed out, if it is.
+pub fn words_against(step: Step) -> Text? {
+  some(:onward(_, crossed_out)) = game.hint else return none
+  turning = try crossed_out.first_where(it => it.step == step)
+  words.why_not(game.case.mystery.evidence, turning.reason)
 }
 
 pub view HintNote() {

@@ -26,6 +26,13 @@ progress { width: 100%; }
 .choices button { justify-content: start; gap: 0.7rem; width: 100%; height: auto; padding: 0.45rem 0.6rem; text-align: start; white-space: normal; }
 .choices small { display: block; color: var(--muted-foreground); font-weight: 400; }
 
+/* Only the name is struck through, and nothing is dimmed, so the clues are as easy to read as ever. */
+.crossed-out { flex-wrap: wrap; }
+.choices .crossed-out { row-gap: 0.3rem; }
+.crossed-out > span:has(.way) { flex: 1; }
+.crossed-out .way { text-decoration: line-through var(--yarn) 1.5px; }
+.reason { flex-basis: 100%; font-size: 0.85rem; font-weight: 400; line-height: 1.3; }
+
 .tools { display: grid; grid-template-columns: repeat(3, auto); column-gap: 0.4rem; }
 .tools button { padding-inline: 0.5rem; }
 .offer { grid-column: 1 / -1; }

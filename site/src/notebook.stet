@@ -90,12 +90,21 @@ view Trail() {
 }
 
 view Choice(step: Step, number: Int) {
+  live reason = hint.words_against(step)
+
   evidence = game.case.mystery.evidence
   stretch = evidence.stretches.get(step.stretch) else return
 
   <button
+    class.crossed-out={@reason is not none}
     aria-label="To the {step.to.label}"
-    aria-describedby="ahead-{step.stretch}"
+    aria-describedby={
+      if @reason is none {
+        "ahead-{step.stretch}"
+      } else {
+        "why-not-{step.stretch} ahead-{step.stretch}"
+      }
+    }
     aria-keyshortcuts="{number}"
     on.click={game.go(step.to)}
     on.pointerenter={if not event.touch { game.consider(step) }}
@@ -109,7 +118,7 @@ view Choice(step: Step, number: Int) {
       is_backward={not stretch.is_scuffed and stretch.from != step.from}
     />
     <span>
-      "To the {step.to.label}"
+      <span class="way">"To the {step.to.label}"</span>
       <small id="ahead-{step.stretch}">
         {words.prints_ahead(stretch, step)}
         if stretch.is_scuffed and game.arrow_tip(arrows.ends_of(stretch)) is some(tip) {
@@ -119,6 +128,9 @@ view Choice(step: Step, number: Int) {
       </small>
     </span>
     <kbd class="wide-only">"{number}"</kbd>
+    if @reason is some(reason) {
+      <span class="reason" id="why-not-{step.stretch}">{reason}</span>
+    }
   </button>
 }
 

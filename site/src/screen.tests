@@ -304,3 +304,21 @@ test "a phone shows an Outlaw's header, its whole board and the pencil, all at o
   expect tab.count(css(".guesses button")) == 20 and is_in_view(tab, board, size)
   expect is_in_view(tab, css(".pencil label"), size) and not tab.overflows_horizontally(css("html"))
 }
+
+test "on a phone, each of a hint's reasons can be read whole, with no scrolling sideways" {
+  set_time_limit(120s)
+  size = each((390, 800), (844, 390), (320, 568))
+  tab = touch_screen_of(size, "/?level=outlaw&case=1")
+  tap_along(tab, [:teddy, :cat, :mud])
+  tab.tap("Hint")
+  expect tab.count(css(".reason")) == 4 and not tab.overflows_horizontally(css("html"))
+  for row in [1, 2, 4, 5] {
+    button = ".choices li:nth-child({row}) button"
+    reason = css("{button} .reason")
+    tab.scroll_by(css("body"), 0.0, tab.bounding_box(reason).y - 100.0)
+    expect is_in_view(tab, reason, size) and not tab.overflows_horizontally(css(button))
+    (box, whole) = (tab.bounding_box(reason), tab.bounding_box(css(button)))
+    expect box.y + box.height <= whole.y + whole.height
+    expect not tab.bounding_boxes(css("{button} :is(svg, .way, small)")).any(it => it.overlaps(box))
+  }
+}
