@@ -166,3 +166,24 @@ test "a turning that begins another solution isn't crossed out" {
   expect tab.texts(css(".choices button:not(.crossed-out) .way")) == ["To the ball", "To the cat"]
   expect tab.texts(css(".crossed-out .way")) == ["To the cake"]
 }
+
+test "a wrong turning that slides under the pointer isn't picked out on the board until it moves" {
+  set_time_limit(120s)
+  tab = open_tab(outlaw)
+  choose(tab, ["teddy", "cat", "mud"])
+  pressed = tab.bounding_box("Hint")
+  tab.click("Hint")
+  expect tab.bounding_box("To the tulips").overlaps(pressed)
+  expect crossed_out(tab) == four_reasons and tab.count(css(".considered")) == 0
+  tab.hover("To the flour")
+  expect tab.count(css(".considered")) == 1
+}
+
+test "a double click on Hint doesn't take the wrong turning that slides under it" {
+  set_time_limit(120s)
+  tab = open_tab(outlaw)
+  choose(tab, ["teddy", "cat", "mud"])
+  pressed = tab.bounding_box("Hint")
+  tab.double_click("Hint")
+  expect tab.bounding_box("To the tulips").overlaps(pressed) and crossed_out(tab) == four_reasons
+}

@@ -107,7 +107,10 @@ view Choice(step: Step, number: Int) {
     }
     aria-keyshortcuts="{number}"
     on.click={game.go(step.to)}
-    on.pointerenter={if not event.touch { game.consider(step) }}
+    // The reasons can push a wrong turning under the pointer that has just pressed Hint. The board
+    // mustn't pick that one out as if it were the answer, so it waits for the pointer to move.
+    on.pointerenter={if not event.touch and @reason is none { game.consider(step) }}
+    on.pointermove={if not event.touch and @reason is not none { game.consider(step) }}
     on.pointerleave={game.consider(none)}
     on.focus={game.consider(step)}
     on.blur={game.consider(none)}
