@@ -261,6 +261,44 @@ fn Attempt.leads_to_a_solution(self, step: Step) -> Bool {
   )
 }
 
+// Whichever solution a player has in mind, a hint never crosses out its next step.
+pub proof fn crosses_out_fairly(attempt: Attempt, turning: WrongTurning, solution: [Step]) {
+  require attempt.hint() is some(:onward(_, crossed_out)) and crossed_out.has(turning)
+  require is_solution(attempt.mystery.evidence, solution)
+  claim not begins_with(solution, attempt.route + [turning.step])
+}
+
+// A hint never says that it isn't nap time to a player who has just that one track left.
+pub proof fn early_nap_leaves_a_track(attempt: Attempt, step: Step) {
+  spec evidence = attempt.mystery.evidence
+
+  require attempt.hint() is some(:onward(_, crossed_out))
+    and crossed_out.has(WrongTurning { step, reason: :early_nap })
+
+  claim any stretch in 0..evidence.stretches.size {
+    stretch != step.stretch and not clues.has_walked(attempt.route, stretch)
+  }
+
+  // The route would agree with every clue and end at the basket, and yet not be a solution.
+  spec whole = attempt.route + [step]
+  prove attempt.can_be_finished(attempt.route)
+  prove every solution in attempt.mystery.solutions {
+    if begins_with(solution, attempt.route) {
+      every i in 0..attempt.route.size {
+        attempt.route[..i] == solution[..i] and attempt.route[i] == solution[i]
+      }
+    }
+  }
+
+  prove agrees_up_to(evidence, attempt.route, attempt.route.size)
+  prove step.to == :basket and clues.agrees(evidence, attempt.route, step)
+  prove is_stroke(evidence, whole)
+  prove agrees_up_to(evidence, whole, whole.size)
+  prove not attempt.can_be_finished(whole)
+  prove begins_with(whole, whole)
+  prove not is_solution(evidence, whole)
+}
+
 // The solution that the tracing follows furthest.
 fn Attempt.nearest_solution(self) -> List<Step> {
   @mystery.solutions.max_by(route => shared_steps(route, @route))

@@ -60,7 +60,7 @@ pub spec fn is_stroke(evidence: Evidence, route: [Step]) -> Bool {
 }
 
 // What's on the paws after some steps.
-spec fn arriving(evidence: Evidence, before: [Step]) -> Prints {
+pub spec fn arriving(evidence: Evidence, before: [Step]) -> Prints {
   if before.is_empty() {
     :plain
   } else {

@@ -1,5 +1,5 @@
 // What a hint says against a turning that leads to no solution.
-import ./clues { Clue, Evidence, Step, agrees, is_on_tracks }
+import ./clues { Clue, Evidence, Overlap, Step, agrees, is_on_tracks }
 import ./paws
 import ./spots
 
@@ -16,14 +16,14 @@ pub spec fn is_first_reason(
   step: Step,
 ) -> Bool {
   stretch = evidence.stretches[step.stretch]
-  carried = paws.leaving(step.from, clues.last_prints(evidence, before))
+  carried = paws.leaving(step.from, clues.arriving(evidence, before))
   if not stretch.is_scuffed and stretch.from != step.from {
     reason == :contradicts(:toes)
   } else if stretch.prints != carried {
     reason == :contradicts(:stain(carried))
   } else if not agrees(evidence, before, step) {
     reason is :contradicts(:overlap(under))
-      and evidence.overlaps.has(clues.Overlap { top: step.stretch, under })
+      and evidence.overlaps.has(Overlap { top: step.stretch, under })
       and not clues.has_walked(before, under)
   } else if step.to == :basket {
     reason == :early_nap
