@@ -65,6 +65,8 @@ are this page's choices. So is throwing away any walk whose clues would allow bo
   lost the scent, from the same list, as things stood at that step.
 - The reasons come and go with their hint, cost nothing more, and aren't shown on the board. Without a
   hint, no turning is crossed out or given a reason.
+- A crossed-out turning that slides under a resting pointer isn't picked out on the board until the
+  pointer moves.
 
 ### The Outlaw
 
@@ -122,6 +124,11 @@ For every case and every tracing:
   that order is the verdict.
 - A hint's next step leads to a solution. When a hint says to go back, it names the first step after
   which no solution was possible. Every unfinished tracing has a hint.
+- A hint that shows the way on crosses out every turning after which no route can be finished, and no
+  other. So it never crosses out the next step of any solution.
+- A hint's reason against a turning, or against the step that lost the scent, is the first of the five
+  that applies at that step. A track that has to come first really is untraced and lies beneath it,
+  and a crossed-out basket says that it isn't nap time only if another track is untraced.
 - A case has a curve for each stretch, and a recorded crossing for each overlap that the judge uses.
 - Paying for a hint or a rejection adds one to the count if its tracing is new, and nothing if it has
   been paid for. The count stops at 255, and no move or solving forgets a payment.
@@ -162,6 +169,9 @@ lies, or of whether the page calls the rules at the right times and with the rig
   may need new measurements in reading.tests.
 - The notebook's words for each turning, the words and the highlight that explain a rejection, when
   it names the wrong turning, the replay, the diary, and saving, from one tab or two.
+- The words of a hint's reasons, and that of several tracks beneath a turning they name the one that a
+  rejection does. That the notebook shows them on the right turnings and only while their hint lasts,
+  and that they fit a phone. For a screen reader, the tests read each turning's description in the markup.
 - That the page charges for each hint and rejection that it shows, at the right tracing. A casebook
   from before repeats were free knows only of the rejection that each case was left at, so its other
   hints and rejections can count once more.
@@ -181,7 +191,8 @@ lies, or of whether the page calls the rules at the right times and with the rig
 - Dragging, tapping, pinching, the keys, the keyboard's way to each tooltip, and the layout on
   small screens, including the line about what costs bones.
 
-The tests also compare the judge with a plain model, on thousands of routes through real cases.
+The tests also compare the judge with a plain model, on thousands of routes through real cases, and
+the hints with another, at every turning of twenty cases.
 
 ## The code
 
@@ -189,7 +200,7 @@ It's all in site/src.
 
 | Part | Files |
 |-|-|
-| The rules, and their proofs | spots, paws, clues, solver, mystery, parity, attempt, outlaw, arrows |
+| The rules, and their proofs | spots, paws, clues, solver, mystery, parity, reasons, attempt, outlaw, arrows |
 | Making a case | geometry, curve, floor_plan, lanes, wander, levels, cases |
 | Words, gestures and timing, as plain functions | words, rebuttal, story, stroke, marks, timeline, casebook |
 | The page's state | game, pen, keys, replay, screen, scrolling |
