@@ -102,54 +102,68 @@ built site in headless Chromium on four cores. The search has no limit, so a lat
 
 ## What's proved
 
-For every case and every tracing:
+The proofs are about the rules, for every case and every tracing. They take a case as a list of its
+tracks and of which lies on which. Three things around the rules are only tested: that the picture
+matches that list, that a tap or a drag takes the track that was meant, and that the page uses each
+rule at the right time, on the right case, and shows and saves its answer.
+
+**Cases**
+
+- No case is impossible. The dog's real walk is always a solution, any solution can be entered by
+  naming its spots, and none reaches the basket before its last step.
+- Every solution visits the cake once and the bath once, in the same order as the real walk, and
+  that order is the verdict.
+- A generated walk is fit to be a case exactly when it comes once each to the cake, the bath and the
+  basket, ends at the basket, joins no two spots twice, and leaves clues that allow just one verdict.
+- Each listed track has a line to draw, and each listed overlap has a point for a rejection to show.
+  That they're in the right places is only tested.
+- Every Outlaw meets the level's four rules, since a walk that fails a proved check of them is thrown
+  away. So it has exactly one solution, and its verdict needs both the stains and the overlaps. That
+  some walk passes is only tested.
+
+**Tracing and judging**
 
 - A tracing is always one unbroken line from the doormat, which uses no stretch twice. Until it
   reaches the basket, there's always a track to go on by.
-- A tracing is accepted if it's a solution by the first four rules, and only then, whether or not
-  it's the real walk.
+- A tracing is accepted if it's a solution by the first four of the rules above, and only then,
+  whether or not it's the real walk.
 - In a solution, every stain was picked up at its own spill at most two steps earlier, and every spill
   marks three stretches unless a bath or another spill comes first.
 - The clue that a rejection names really does contradict that step, and no earlier step contradicts
   any clue. A step that's on the way to a solution is never blamed.
 - What "Try again" keeps can always be finished, and no longer beginning of the route can. So it takes
   back the step at fault, and none that was on the way to a solution.
-- "Put it back" gives exactly the tracing from before the latest drop. A step or an Undo forgets that
-  tracing, and a case that's freshly opened has none, so it can't turn up in another case.
-- The real walk is always a solution. Any solution can be entered by naming its spots, and none
-  reaches the basket before its last step. So no case is impossible.
-- A walk makes a mystery exactly when it comes once each to the cake, the bath and the basket, ends at
-  the basket, joins no two spots twice, and leaves clues that allow just one verdict.
-- Every solution visits the cake once and the bath once, in the same order as the real walk, and
-  that order is the verdict.
-- A hint's next step leads to a solution. When a hint says to go back, it names the first step after
-  which no solution was possible. Every unfinished tracing has a hint.
+- "Put it back" gives exactly the tracing from before steps were last dropped. A step or an Undo
+  forgets that tracing, and it can't turn up in another case.
+
+**Hints**
+
+- Every unfinished tracing has a hint. A hint's next step leads to a solution. When a hint says to go
+  back, it names the first step after which no solution was possible.
 - A hint that shows the way on crosses out every turning after which no route can be finished, and no
   other. So it never crosses out the next step of any solution.
 - A hint's reason against a turning, or against the step that lost the scent, is the first of the five
   that applies at that step. A track that has to come first really is untraced and lies beneath it,
   and a crossed-out basket says that it isn't nap time only if another track is untraced.
-- A case has a curve for each stretch, and a recorded crossing for each overlap that the judge uses.
-- Paying for a hint or a rejection adds one to the count if its tracing is new, and nothing if it has
-  been paid for. The count stops at 255, and no move or solving forgets a payment.
-- The first solving earns three, two or one bones by the count of hints and rejections, and a later
-  one changes nothing.
-- Every Outlaw that the generator gives meets the level's four rules. So it has exactly one solution,
-  and its verdict needs both the stains and the overlaps. Each walk is put to a proved check, and
-  thrown away if it fails. That some walk passes is only tested.
-- The pencil's list has each scuffed track once, in alphabetical order, and names a track the same
-  whichever way it was walked.
-- Marking a track draws its arrow toward the first spot, then reverses it, then erases it, and leaves
-  every other track's arrow alone.
-- Marking changes nothing in a case's notes but the arrows, so not the tracing, the payments or the
-  bones. No move, payment or solving changes the arrows. The judge and the hints are never given them.
 
-Judging a tracing and finding a hint always end, and never panic. The rest holds as long as the call
-returns. The small helpers that the claims share with the code, such as where a route ends, have
-claims of their own.
+**Bones**
 
-The proofs stop at plain values. They say nothing of what's drawn, of where a curve or a crossing
-lies, or of whether the page calls the rules at the right times and with the right values.
+- A hint or a rejection counts once for each tracing, so a repeat is free, even after other moves or
+  a solving. The count stops at 255.
+- The first solving earns three bones if that count is 0, two if it's 1 or 2, and otherwise one. A
+  later solving changes nothing.
+
+**The pencil**
+
+- Its list has each scuffed track once, in alphabetical order, and names a track the same whichever
+  way it was walked.
+- Marking a track draws its arrow toward the spot that's first in the alphabet, then reverses it, then
+  erases it, and leaves every other track's arrow alone.
+- An arrow never changes the tracing, the count of hints and rejections, or the bones, and none of
+  those changes an arrow. Judging and hints don't see the arrows.
+
+Judging a tracing and finding a hint always end, and never crash. For the rest, such as making a case,
+what's proved is that any answer that comes is right, and not that one comes.
 
 ## What's only tested
 
