@@ -399,3 +399,64 @@ test "switching the pencil on in the middle of a stroke ends the stroke" {
   tab.pointer_up()
   expect traced(tab) == 0 and tab.count(css(".lead")) == 0 and arrows_in(tab) == ""
 }
+
+// The point of the floor plan that's at a point of a window of 1280 by 800, with a mouse.
+fn at_pixel(x: F64, y: F64) -> Point { Point(x - 16.0, y - 77.5) * (floor_plan.width / 904.0) }
+
+// A mouse at 1280 by 800, or a finger on an upright phone.
+type Hand = mouse | finger
+
+fn open_for(hand: Hand, address: Str) -> BrowserTab {
+  if hand == :mouse { return open_tab(address) }
+  tab = touch_screen_at(address)
+  tab.resize(390, 800)
+  tab
+}
+
+// Presses the first of these points of the floor plan, and lets go at the last.
+fn draw(tab: BrowserTab, hand: Hand, points: [Point]) {
+  if hand == :finger {
+    tab.scroll_by(css("body"), 0.0, -2000.0)
+    return finger_drag(tab, points.map(it => Point(floor_plan.height - it.y, it.x)))
+  }
+
+  point_at(tab, points[0])
+  tab.pointer_down()
+  for point in points[1..] { point_at(tab, point) }
+  tab.pointer_up()
+}
+
+test "a double click or tap on a track takes one step, and costs no bone" {
+  set_time_limit(120s)
+  hand = each(Hand.all)
+  tab = open_for(hand, "/?level=scamp&case=32")
+  choose(tab, ["cake", "flour"])
+  for _ in 0..2 { draw(tab, hand, [at_pixel(314.0, 262.0)]) }
+  expect heading(tab) == "At the food bowl" and tab.is_visible("3 of 16 stretches traced")
+  expect tab.name_of(css(".prize")) == "3 bones to earn"
+}
+
+test "a later click in the same place counts, and so does a drag straight after a click" {
+  set_time_limit(120s)
+  tab = open_tab("/")
+  point_at(tab, at_pixel(286.0, 531.0))
+  tab.double_click(board)
+  expect heading(tab) == "At the teddy" and traced(tab) == 1
+  wait(1s)
+  tap(tab, at_pixel(286.0, 531.0))
+  expect heading(tab) == "At the bath" and traced(tab) == 2
+
+  tab.click("Start over")
+  tap(tab, position(:teddy))
+  draw(tab, :mouse, [position(:teddy), position(:paint)])
+  expect heading(tab) == "At the paint" and traced(tab) == 2
+}
+
+test "the pencil counts both halves of a double click" {
+  set_time_limit(120s)
+  (tab, case) = (open_tab("/?level=menace&case=1"), cases.generate(:menace, 1))
+  tab.press("a")
+  point_at(tab, along_track(case, :mud, :slippers, 0.8))
+  tab.double_click(board)
+  expect arrows_in(tab) == "mud and slippers toward the slippers"
+}
