@@ -1,6 +1,8 @@
 import test_tabs { BrowserTab, css, open_blank_tab, open_tab, wait }
 import ./cases { Case }
 import ./floor_plan { position }
+import ./gait
+import ./levels { Level }
 import ./playing { choose, heading, traced }
 import ./spots { Spot }
 
@@ -459,4 +461,64 @@ test "the pencil counts both halves of a double click" {
   point_at(tab, along_track(case, :mud, :slippers, 0.8))
   tab.double_click(board)
   expect arrows_in(tab) == "mud and slippers toward the slippers"
+}
+
+// The places where one tap takes a step of the real walk, and a second would find another turning.
+// Each comes with the number of steps before it.
+fn places_with_two_turnings(case: Case) -> List<(Int, Point)> {
+  walk = case.mystery.real_walk
+  var found = List<(Int, Point)>()
+  for at, step in walk {
+    others = case.curves[..at].list() + case.curves[at + 1..].list()
+    next = walk[at + 1..].filter(it => it.from == step.to or it.to == step.to)
+    edges = gait.footfalls(case.curves[at])
+      .flat_map(it => [-9.0, 9.0].map(side => it.point + it.heading.turned() * side))
+    place = edges.first_where(point => {
+      others.all(it => not it.passes_within(point, 20.0))
+        and next.any(it => case.curves[it.stretch].passes_within(point, 27.0))
+    })
+
+    if place is some(point) { found.push((at, point)) }
+  }
+
+  found
+}
+
+fn restore_walk(tab: BrowserTab, key: Str, case: Case, count: Int) {
+  names = case.mystery.real_walk[..count].map(step => "\"{step.to.name}\"").join(",")
+  tab.store(:local, "casebook", `{"notes":{"` + key + `":{"places":[` + names + "]}}}")
+}
+
+test "however a tap is repeated within half a second, it traces what one tap does" {
+  set_time_limit(120s)
+  (hand, level, number) = each((Hand.mouse, Level.menace, 3), (Hand.finger, Level.scamp, 1))
+  (tab, case) =
+    (open_for(hand, "/?level={level.name}&case={number}"), cases.generate(level, number))
+  places = places_with_two_turnings(case)
+  expect places.size >= 3
+  for index, (at, point) in places {
+    restore_walk(tab, "{level.name}-{number}", case, at)
+    draw(tab, hand, [point])
+
+    // The hand comes down again sooner or later, a little to one side, and perhaps a third time.
+    for repeat in 0..=index % 2 {
+      wait([0ms, 200ms, 450ms][index % 3])
+      draw(tab, hand, [point + Point(F64(index % 4) * 5.0, F64(repeat) * 5.0)])
+    }
+
+    expect heading(tab) == "At the {case.mystery.real_walk[at].to.label}" and traced(tab) == at + 1
+    wait(1s)
+  }
+}
+
+test "quick taps at different places each count" {
+  set_time_limit(120s)
+  hand = each(Hand.all)
+  tab = open_for(hand, "/")
+  curve = cases.generate(:puppy, 1).curves[1]
+  for point in [position(:teddy), curve.pose_at(50.0).point, position(:mud), position(:paint)] {
+    draw(tab, hand, [point])
+  }
+
+  expect heading(tab) == "At the paint" and traced(tab) == 2
 }
