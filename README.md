@@ -51,6 +51,12 @@ inspector can spoil a case, since the tracks are painted in the order that they 
 The brief leaves the toes, the scuffs, the length of a stain, the hints and the bones open, so those
 are this page's choices. So is throwing away any walk whose clues would allow both verdicts.
 
+### Taps and drags
+
+- A tap on the board traces one stretch at most. Taps that follow each other within half a second and
+  20 pixels trace what the first does. A drag straight after a tap counts, and so does every tap of
+  the pencil.
+
 ### A hint's reasons
 
 - While a hint shows the way on, the notebook crosses out each wrong turning, which is one after which

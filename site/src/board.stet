@@ -21,9 +21,9 @@ pub view Board() {
     viewBox={screen.view_box}
     role="img"
     aria-label="The house and the yard"
-    on.pointerdown={if event.button == 0 { pen.put_down(event.id, screen.point_of(event)) }}
-    on.pointermove={pen.move(event.id, screen.point_of(event))}
-    on.pointerup={pen.lift(event.id)}
+    on.pointerdown={if event.button == 0 { pen.put_down(event) }}
+    on.pointermove={pen.move(event)}
+    on.pointerup={pen.lift(event)}
     on.pointercancel={pen.drop()}
   >
     <defs><GroundPatterns/><PrintShapes/></defs>

@@ -1,32 +1,52 @@
 // The pointer, as it draws a stroke on the board, or an arrow if the pencil is on.
-import ./clues
+import ./clues { Step }
 import ./game
 import ./geometry { Point }
+import ./screen
 import ./stroke { Aim, Lead, aim_at }
 
 // A press that moves less than this is a tap.
 const tap_slack = 14.0
 
+// The second half of a double tap comes this near to the first, and this soon after it.
+const repeat_pixels = 20.0
+const repeat_ms = 500.0
+
 // A press may be the first finger of a pinch, so it does nothing until it's lifted or dragged.
 type Gesture = undecided | drawing | ignored
 
-data Press { pointer: Int, start: Point, gesture: Gesture = :undecided }
+data Press { pointer: Int, start: Point, is_repeat: Bool, gesture: Gesture = :undecided }
 
 var press: Press? = none
+
+// Where in the window a tap ended, when that was, and the tracing that it left.
+data Tap { pixel: Point, time: F64, route: List<Step> }
+
+var last_tap: Tap? = none
 
 // The part of a track that's drawn but not yet traced.
 pub var lead: Lead? = none
 
 fn aim(point: Point) -> Aim { aim_at(game.case, game.attempt, point) }
 
-pub fn put_down(pointer: Int, point: Point) {
-  if @press is some(other) and other.pointer != pointer { return abandon() }
-  @press = Press { pointer, start: point }
+fn pixel_of(event: PointerEvent) -> Point { Point(event.client_x, event.client_y) }
+
+pub fn put_down(event: PointerEvent) {
+  if @press is some(other) and other.pointer != event.id { return abandon() }
+  @press = Press { pointer: event.id, start: screen.point_of(event), is_repeat: is_repeat(event) }
 }
 
-pub fn move(pointer: Int, point: Point) {
+fn is_repeat(event: PointerEvent) -> Bool {
+  tap = @last_tap else return false
+  event.time_stamp - tap.time <= repeat_ms
+    and tap.pixel.distance_to(pixel_of(event)) <= repeat_pixels
+    and tap.route == game.attempt.route
+}
+
+pub fn move(event: PointerEvent) {
   held = @press else return
-  if held.pointer != pointer { return }
+  if held.pointer != event.id { return }
+  point = screen.point_of(event)
   has_strayed = held.start.distance_to(point) > tap_slack
 
   // A drag does nothing while the pencil is on, even one that began before the key was pressed.
@@ -76,18 +96,22 @@ fn follow(point: Point) {
 }
 
 // A track is traced by a tap on it, or by letting go more than halfway along it.
-pub fn lift(pointer: Int) {
+pub fn lift(event: PointerEvent) {
   held = @press else return
-  if held.pointer != pointer { return }
+  if held.pointer != event.id { return }
   is_tap = held.gesture == :undecided
   if game.is_pencil_on {
     if is_tap and stroke.scuffed_track_at(game.case, held.start) is some(track) { game.mark(track) }
     return drop()
   }
 
-  if is_tap { begin(held.start) }
+  if is_tap and not held.is_repeat { begin(held.start) }
   if @lead is some(lead) and lead.step.from == game.attempt.here() {
     if is_tap or lead.reach > lead.length / 2.0 { game.go(lead.step.to) }
+  }
+
+  if is_tap {
+    @last_tap = Tap { pixel: pixel_of(event), time: event.time_stamp, route: game.attempt.route }
   }
 
   drop()
