@@ -1,5 +1,6 @@
 import test_tabs { BrowserTab, css, open_blank_tab, open_tab, wait }
 import ./cases { Case }
+import ./clues { Step }
 import ./floor_plan { position }
 import ./gait
 import ./levels { Level }
@@ -521,4 +522,38 @@ test "quick taps at different places each count" {
   }
 
   expect heading(tab) == "At the paint" and traced(tab) == 2
+}
+
+test "where two turnings cross, a click takes the one on top" {
+  set_time_limit(120s)
+  tab = open_tab("/?level=puppy&case=5")
+  choose(tab, ["flour"])
+  tap(tab, at_pixel(429.0, 279.0))
+  expect heading(tab) == "At the cat"
+  tab.click("Undo")
+  tap(tab, at_pixel(385.0, 254.0))
+  expect heading(tab) == "At the mud"
+}
+
+// Points along the track between two spots, from the first until it comes level with `end`.
+fn way_to(case: Case, from: Spot, to: Spot, end: Point) -> List<Point> {
+  curve = case.curve_of(Step { stretch: track_between(case, from, to), from, to })
+  reach = curve.distance_along(end)
+  List.filled_by(8, index => curve.pose_at(reach * F64(index) / 8.0).point) + [end]
+}
+
+test "a drag that's let go at a crossing stays with its turning, on top or beneath" {
+  set_time_limit(120s)
+  hand = each(Hand.all)
+  (tab, case) = (open_for(hand, "/?level=puppy&case=7"), cases.generate(:puppy, 7))
+  crossing = at_pixel(596.0, 302.0)
+  choose(tab, ["bath", "teddy"])
+  for to in [Spot.mud, Spot.bone] {
+    draw(tab, hand, way_to(case, :teddy, to, crossing))
+    expect heading(tab) == "At the {to.label}" and traced(tab) == 3
+    tab.click("Undo")
+  }
+
+  draw(tab, hand, [crossing])
+  expect heading(tab) == "At the bone" and traced(tab) == 3
 }
