@@ -56,6 +56,8 @@ are this page's choices. So is throwing away any walk whose clues would allow bo
 - A tap on the board traces one stretch at most. Taps that follow each other within half a second and
   20 pixels trace what the first does. A drag straight after a tap counts, and so does every tap of
   the pencil.
+- Where turnings cross, a tap means the one on top, and a drag stays with the one that it has
+  followed, on top or beneath. A track that isn't a turning from here is never in the way.
 
 ### A hint's reasons
 

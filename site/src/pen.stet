@@ -27,7 +27,10 @@ var last_tap: Tap? = none
 // The part of a track that's drawn but not yet traced.
 pub var lead: Lead? = none
 
-fn aim(point: Point) -> Aim { aim_at(game.case, game.attempt, point) }
+// The turning that a drag has followed last, even if it has since strayed off every track.
+var followed: Step? = none
+
+fn aim(point: Point) -> Aim { aim_at(game.case, game.attempt, point, followed: @followed) }
 
 fn pixel_of(event: PointerEvent) -> Point { Point(event.client_x, event.client_y) }
 
@@ -87,8 +90,12 @@ fn follow(point: Point) {
   match aim(point) {
     :onward(spot) => game.go(spot)
     :back => game.undo()
-    :along(lead) => @lead = lead
-    :here | :elsewhere(_) | :nothing => {}
+    :along(lead) => {
+      @lead = lead
+      @followed = lead.step
+    }
+    :here => @followed = none
+    :elsewhere(_) | :nothing => {}
   }
 
   // The stroke ends at the basket, so that a slip of the hand can't wipe away the answer.
@@ -120,6 +127,7 @@ pub fn lift(event: PointerEvent) {
 pub fn drop() {
   @press = none
   @lead = none
+  @followed = none
 }
 
 // While this runs, the board shows where the tracing has to go on from.

@@ -44,8 +44,10 @@ test "a drag along any turning stays with it all the way" {
   for attempt in tracings_of(case) {
     for step in attempt.open_steps() {
       for side in [-16.0, -8.0, 0.0, 8.0, 16.0] {
+        var followed: Step? = none
         for point in line_along(case, step, side / 2.0)[..1].list() + line_along(case, step, side) {
-          expect step_of(aim_at(case, attempt, point)) == step
+          followed = step_of(aim_at(case, attempt, point, followed: followed))
+          expect followed == step
         }
       }
     }
