@@ -557,3 +557,41 @@ test "a drag that's let go at a crossing stays with its turning, on top or benea
   draw(tab, hand, [crossing])
   expect heading(tab) == "At the bone" and traced(tab) == 3
 }
+
+// The point of the floor plan that's at these shares of the way across and down the flag's box.
+fn on_the_flag(tab: BrowserTab, across: F64, down: F64) -> Point {
+  (box, whole) = (tab.bounding_box(css(".flag rect")), tab.bounding_box(board))
+  at = Point(box.x + box.width * across - whole.x, box.y + box.height * down - whole.y)
+    * (floor_plan.width / max(whole.width, whole.height))
+  if whole.width > whole.height { at } else { Point(at.y, floor_plan.height - at.x) }
+}
+
+test "a tap on \"This way\" takes the hinted turning" {
+  set_time_limit(120s)
+  hand = each(Hand.all)
+  tab = open_for(hand, "/?level=puppy&case=2")
+  choose(tab, ["flour", "cake", "food bowl", "slippers"])
+  tab.click("Hint")
+  draw(tab, hand, [on_the_flag(tab, 0.5, 0.5)])
+  expect heading(tab) == "At the teddy" and tab.is_visible("5 of 11 stretches traced")
+  expect tab.name_of(css(".prize")) == "2 bones to earn"
+}
+
+test "with the pencil on, a tap on \"This way\" takes no step, and the hint stays" {
+  set_time_limit(120s)
+  tab = open_tab("/?level=outlaw&case=1")
+  choose(tab, ["teddy", "cat", "mud"])
+  tab.click("Hint")
+  tab.press("a")
+  tap(tab, on_the_flag(tab, 0.5, 0.5))
+  expect heading(tab) == "At the mud" and tab.texts(css(".flag")) == ["This way"]
+}
+
+test "a tap on \"Look again\" takes no step" {
+  set_time_limit(120s)
+  tab = open_tab("/")
+  choose(tab, ["teddy", "bath", "cake"])
+  tab.click("Hint")
+  tap(tab, on_the_flag(tab, 0.5, 0.5))
+  expect heading(tab) == "At the cake" and tab.texts(css(".flag")) == ["Look again"]
+}
