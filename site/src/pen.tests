@@ -595,3 +595,33 @@ test "a tap on \"Look again\" takes no step" {
   tap(tab, on_the_flag(tab, 0.5, 0.5))
   expect heading(tab) == "At the cake" and tab.texts(css(".flag")) == ["Look again"]
 }
+
+// Brings up a flag, some steps into the first Menace. For "Look again" it takes a wrong turning.
+fn raise_flag(tab: BrowserTab, hand: Hand, case: Case, count: Int, words: Str) {
+  restore_walk(tab, "menace-1", case, count)
+  wait(3s)
+  if words == "Look again" {
+    tab.press("h")
+    tab.click(css(".choices li:nth-child(1 of :has(.crossed-out)) button"))
+  }
+
+  if words == "Go on from here" { draw(tab, hand, [position(:bone)]) }
+  if words is "This way" | "Look again" { tab.press("h") }
+  expect tab.texts(css(".flag")) == [words]
+}
+
+test "whatever lies beneath it, a tap on any part of a flag does only what the flag says" {
+  set_time_limit(120s)
+  (hand, words) = (each(Hand.all), each("Start here", "This way", "Look again", "Go on from here"))
+  (tab, case) = (open_for(hand, "/?level=menace&case=1"), cases.generate(:menace, 1))
+  counts: List<Int> = if words == "Start here" { [0] } else { [3, 5, 9] }
+  for count in counts {
+    for (across, down) in [(0.08, 0.5), (0.5, 0.1), (0.85, 0.85)] {
+      raise_flag(tab, hand, case, count, words)
+      before = heading(tab)
+      draw(tab, hand, [on_the_flag(tab, across, down)])
+      hinted = "At the {case.mystery.real_walk[count].to.label}"
+      expect heading(tab) == if words == "This way" { hinted } else { before }
+    }
+  }
+}
