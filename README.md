@@ -58,6 +58,9 @@ are this page's choices. So is throwing away any walk whose clues would allow bo
   the pencil.
 - Where turnings cross, a tap means the one on top, and a drag stays with the one that it has
   followed, on top or beneath. A track that isn't a turning from here is never in the way.
+- A tap on "This way" takes the hinted turning, and a tap on any other flag takes no step. Nor does a
+  tap beside a flag take a turning that's further off than the flag. A drag and the pencil go by the
+  tracks, and take no notice of flags.
 
 ### A hint's reasons
 
@@ -224,7 +227,7 @@ It's all in site/src.
 |-|-|
 | The rules, and their proofs | spots, paws, clues, solver, mystery, parity, reasons, attempt, outlaw, arrows |
 | Making a case | geometry, curve, floor_plan, lanes, wander, levels, cases |
-| Words, gestures and timing, as plain functions | words, rebuttal, story, stroke, marks, timeline, casebook |
+| Words, gestures and timing, as plain functions | words, rebuttal, story, stroke, flags, marks, timeline, casebook |
 | The page's state | game, pen, keys, replay, screen, scrolling |
 | The board | board, tracks, gait, places, props, scenery, dog, runner, spotlight |
 | Around the board | app, picker, notebook, pencil, hint, ending, legend |

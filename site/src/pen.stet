@@ -1,8 +1,11 @@
 // The pointer, as it draws a stroke on the board, or an arrow if the pencil is on.
 import ./clues { Step }
+import ./flags { Flag, Sign }
 import ./game
 import ./geometry { Point }
+import ./hint
 import ./screen
+import ./spots { Spot }
 import ./stroke { Aim, Lead, aim_at }
 
 // A press that moves less than this is a tap.
@@ -15,7 +18,14 @@ const repeat_ms = 500.0
 // A press may be the first finger of a pinch, so it does nothing until it's lifted or dragged.
 type Gesture = undecided | drawing | ignored
 
-data Press { pointer: Int, start: Point, is_repeat: Bool, gesture: Gesture = :undecided }
+// `flag` is the one that showed as the press came down, which may be gone before it's lifted.
+data Press {
+  pointer: Int,
+  start: Point,
+  flag: Flag?,
+  is_repeat: Bool,
+  gesture: Gesture = :undecided,
+}
 
 var press: Press? = none
 
@@ -30,13 +40,29 @@ pub var lead: Lead? = none
 // The turning that a drag has followed last, even if it has since strayed off every track.
 var followed: Step? = none
 
-fn aim(point: Point) -> Aim { aim_at(game.case, game.attempt, point, followed: @followed) }
+// Says where to look, when that needs saying.
+pub live flag: Flag? = if game.hint is some(given) {
+  flag_at(hint.spot_of(given), if given is :onward(_, _) { :this_way } else { :look_again })
+} else if game.attempt.route.is_empty() and @lead is none {
+  flag_at(spots.start, :start_here)
+} else if point_out_the_end.running {
+  flag_at(game.attempt.here(), :go_on)
+} else {
+  none
+}
+
+fn flag_at(spot: Spot, sign: Sign) -> Flag { Flag { sign, spot, is_turned: screen.is_turned } }
 
 fn pixel_of(event: PointerEvent) -> Point { Point(event.client_x, event.client_y) }
 
 pub fn put_down(event: PointerEvent) {
   if @press is some(other) and other.pointer != event.id { return abandon() }
-  @press = Press { pointer: event.id, start: screen.point_of(event), is_repeat: is_repeat(event) }
+  @press = Press {
+    pointer: event.id,
+    start: screen.point_of(event),
+    flag: @flag,
+    is_repeat: is_repeat(event),
+  }
 }
 
 fn is_repeat(event: PointerEvent) -> Bool {
@@ -54,8 +80,18 @@ pub fn move(event: PointerEvent) {
 
   // A drag does nothing while the pencil is on, even one that began before the key was pressed.
   if game.is_pencil_on and (has_strayed or held.gesture == :drawing) { return abandon() }
-  if held.gesture == :undecided and has_strayed { begin(held.start) }
-  if @press?.gesture == :drawing { follow(point) }
+  if held.gesture == :undecided and has_strayed and not held.stays_on_flag(point) {
+    begin(held.start, none)
+  }
+
+  if @press?.gesture == :drawing {
+    follow(aim_at(game.case, game.attempt, point, followed: @followed))
+  }
+}
+
+// A finger that slips about on a flag is still tapping it, and not dragging along what's beneath.
+fn Press.stays_on_flag(self, point: Point) -> Bool {
+  @flag is some(flag) and flag.distance_to(@start) == 0.0 and flag.distance_to(point) <= tap_slack
 }
 
 fn settle(gesture: Gesture) {
@@ -67,27 +103,28 @@ fn abandon() {
   settle(:ignored)
 }
 
-// Acts on the point where a tap or a drag came down.
-fn begin(point: Point) {
+// Acts on the point where a tap or a drag came down. Only a tap takes notice of a flag.
+fn begin(point: Point, flag: Flag?) {
   // After a rejection, the yarn can be picked up where it stops.
   if game.objection is not none and stroke.spot_at(point) == clues.end_of(game.standing) {
     game.drop_after(game.standing.size)
   }
 
   if game.outcome != :unfinished { return settle(:ignored) }
-  if aim(point) is :elsewhere(_) | :nothing {
+  aim = stroke.aim_of_press(game.case, game.attempt, point, flag)
+  if aim is :elsewhere(_) | :nothing {
     point_out_the_end()
     return settle(:ignored)
   }
 
   point_out_the_end.stop()
   settle(:drawing)
-  follow(point)
+  follow(aim)
 }
 
-fn follow(point: Point) {
+fn follow(aim: Aim) {
   @lead = none
-  match aim(point) {
+  match aim {
     :onward(spot) => game.go(spot)
     :back => game.undo()
     :along(lead) => {
@@ -112,7 +149,7 @@ pub fn lift(event: PointerEvent) {
     return drop()
   }
 
-  if is_tap and not held.is_repeat { begin(held.start) }
+  if is_tap and not held.is_repeat { begin(held.start, held.flag) }
   if @lead is some(lead) and lead.step.from == game.attempt.here() {
     if is_tap or lead.reach > lead.length / 2.0 { game.go(lead.step.to) }
   }
@@ -131,7 +168,7 @@ pub fn drop() {
 }
 
 // While this runs, the board shows where the tracing has to go on from.
-pub action point_out_the_end() {
+action point_out_the_end() {
   restart if running
 
   await sleep(2s)

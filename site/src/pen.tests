@@ -614,7 +614,7 @@ test "whatever lies beneath it, a tap on any part of a flag does only what the f
   set_time_limit(120s)
   (hand, words) = (each(Hand.all), each("Start here", "This way", "Look again", "Go on from here"))
   (tab, case) = (open_for(hand, "/?level=menace&case=1"), cases.generate(:menace, 1))
-  counts: List<Int> = if words == "Start here" { [0] } else { [3, 5, 9] }
+  counts: List<Int> = if words == "Start here" { [0] } else { [3, 5, 6] }
   for count in counts {
     for (across, down) in [(0.08, 0.5), (0.5, 0.1), (0.85, 0.85)] {
       raise_flag(tab, hand, case, count, words)
@@ -624,4 +624,30 @@ test "whatever lies beneath it, a tap on any part of a flag does only what the f
       expect heading(tab) == if words == "This way" { hinted } else { before }
     }
   }
+}
+
+test "a tap that slips along \"This way\" still takes the hinted turning, and so does a double tap" {
+  set_time_limit(120s)
+  tab = open_tab("/?level=puppy&case=2")
+  choose(tab, ["flour", "cake", "food bowl", "slippers"])
+  tab.click("Hint")
+  (down, up) = (on_the_flag(tab, 0.35, 0.5), on_the_flag(tab, 0.55, 0.5))
+  shaky_tap(tab, down, up)
+  tap(tab, up)
+  expect heading(tab) == "At the teddy" and traced(tab) == 5
+}
+
+test "a press on \"Go on from here\" takes no step, though the flag goes before it's lifted" {
+  set_time_limit(120s)
+  tab = open_tab("/")
+  choose(tab, ["teddy"])
+  tap(tab, position(:bone))
+  point = along(4, 0.89)
+  expect flags.Flag { sign: :go_on, spot: :teddy, is_turned: false }.distance_to(point) == 0.0
+  point_at(tab, point)
+  tab.pointer_down()
+  wait(3s)
+  expect tab.count(css(".flag")) == 0
+  tab.pointer_up()
+  expect traced(tab) == 1
 }

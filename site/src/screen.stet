@@ -4,7 +4,7 @@ import ./geometry { Point }
 
 const upright_phone = "(orientation: portrait) and (max-width: 700px)"
 
-var is_turned = Window.matches_media(upright_phone)
+pub var is_turned = Window.matches_media(upright_phone)
 
 task follow_window {
   loop {

@@ -3,6 +3,7 @@ import ./arrows { Ends }
 import ./attempt { Attempt }
 import ./cases { Case }
 import ./clues { Step }
+import ./flags { Flag }
 import ./floor_plan { position, spot_edge, spot_radius, track_paint, track_width }
 import ./geometry { Point }
 import ./spots { Spot }
@@ -35,6 +36,23 @@ pub fn aim_at(case: Case, attempt: Attempt, point: Point, followed: Step? = none
   if spot == attempt.here() { return :here }
   if attempt.open_steps().any(step => step.to == spot) { return :onward(spot) }
   if attempt.route.last()?.from == spot { :back } else { :elsewhere(spot) }
+}
+
+// A press means a flag that it lands on, and never a turning that's further off than the flag is.
+pub fn aim_of_press(case: Case, attempt: Attempt, point: Point, shown: Flag?) -> Aim {
+  aim = aim_at(case, attempt, point)
+  flag = shown else return aim
+  gap = flag.distance_to(point)
+  if gap == 0.0 {
+    return if flag.sign == :this_way { :onward(flag.spot) } else { :nothing }
+  }
+
+  :along(lead) = aim else return aim
+  if case.curves[lead.step.stretch].passes_within(point, track_width / 2.0 + gap) {
+    aim
+  } else {
+    :nothing
+  }
 }
 
 pub fn spot_at(point: Point, reach: F64 = spot_reach) -> Spot? {

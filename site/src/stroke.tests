@@ -53,3 +53,25 @@ test "a drag along any turning stays with it all the way" {
     }
   }
 }
+
+// A fingertip is wider than a flag, so it often lands just beside one.
+test "a tap on or beside a flag takes no turning but the hinted one, or one that shows close by" {
+  set_time_limit(5m)
+  (case, is_turned) = (cases.generate(:menace, each(1..=4)), each(false, true))
+  for count, attempt in tracings_of(case) {
+    hinted = case.mystery.real_walk[count].to
+    flag = Flag { sign: :this_way, spot: hinted, is_turned }
+    for across in -60..=60 by 6 {
+      for up in 38..=94 by 4 {
+        seen = Point(F64(across), -F64(up))
+        point = position(hinted) + (if is_turned { -seen.turned() } else { seen })
+        aim = aim_of_press(case, attempt, point, flag)
+        if -32 <= across <= 32 and 52 < up < 80 { expect aim == :onward(hinted) }
+        :along(lead) = aim else continue
+        middle = case.curve_of(lead.step).pose_at(lead.reach).point
+        nearest = middle + (point - middle).unit() * min(middle.distance_to(point), 14.0)
+        expect flag.distance_to(nearest) > 0.0
+      }
+    }
+  }
+}
