@@ -1,4 +1,5 @@
 import test_tabs { BrowserTab, css, open_blank_tab, open_tab, role, wait }
+import ./cases
 import ./floor_plan { position }
 import ./geometry { Bounds }
 import ./lanes
@@ -321,4 +322,57 @@ test "on a phone, each of a hint's reasons can be read whole, with no scrolling 
     expect box.y + box.height <= whole.y + whole.height
     expect not tab.bounding_boxes(css("{button} :is(svg, .way, small)")).any(it => it.overlaps(box))
   }
+}
+
+// Slides a finger up or down from a point of the window.
+fn swipe(tab: BrowserTab, from: Point, down: F64) {
+  top = tab.bounding_box(css("html")).y
+  tab.finger_down(css("html"), from.x, from.y - top)
+  tab.finger_move(css("html"), from.x, from.y - top + down)
+  tab.finger_up()
+}
+
+fn is_on_screen(tab: BrowserTab, target: Str, size: (Int, Int)) -> Bool {
+  box = tab.bounding_box(target)
+  box.x >= 0.0
+    and box.y >= 0.0
+    and box.x + box.width <= F64(size.0)
+    and box.y + box.height <= F64(size.1)
+}
+
+// The swipes begin well inside the screen's right edge, on the board if that's what is there.
+fn swipes_to(tab: BrowserTab, target: Str, size: (Int, Int)) -> Bool {
+  (x, middle) = (F64(size.0) * 0.8, F64(size.1) / 2.0)
+  for _ in 0..12 {
+    if is_on_screen(tab, target, size) { return true }
+    is_below = tab.bounding_box(target).y > 0.0
+    swipe(tab, Point(x, middle + 10.0), if is_below { -middle / 2.0 } else { middle / 2.0 })
+  }
+
+  false
+}
+
+const small_screens: List<(Int, Int)> = [
+  (690, 829), (600, 850), (540, 720), (375, 553), (320, 568), (640, 360), (568, 320), (1280, 600),
+]
+
+test "on a small screen the whole board opens in view, and a finger can reach the notebook" {
+  set_time_limit(120s)
+  size = each(small_screens)
+  tab = touch_screen_of(size, "/")
+  for address in ["/?level=menace&case=1", "/?level=puppy&case=1"] {
+    tab.visit(address)
+    expect is_in_view(tab, board, size) and not tab.overflows_horizontally(css("html"))
+    expect swipes_to(tab, "Hint", size) and swipes_to(tab, css(".choices"), size)
+    expect swipes_to(tab, board, size) and heading(tab) == "Start on the doormat"
+  }
+
+  touch(tab, :doormat)
+  for step in cases.generate(:puppy, 1).mystery.real_walk {
+    at = place_of(tab, step.to)
+    tab.finger_move(board, at.x, at.y)
+  }
+
+  tab.finger_up()
+  expect tab.is_visible("11 of 11 stretches traced")
 }
