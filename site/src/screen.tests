@@ -376,3 +376,41 @@ test "on a small screen the whole board opens in view, and a finger can reach th
   tab.finger_up()
   expect tab.is_visible("11 of 11 stretches traced")
 }
+
+// These lie on both sides of each length at which the layout changes.
+const lengths: List<Int> = [320, 360, 468, 500, 501, 550, 639, 640, 641, 700, 701, 850, 1024, 1366]
+
+test "on any touch screen, held either way, the whole board is in view and as large as fits" {
+  set_time_limit(120s)
+  across = each(lengths)
+  tab = touch_screen_of((across, 800), "/?level=puppy&case=999999")
+  for down in lengths {
+    if max(across, down) < 550 { continue }
+    tab.resize(across, down)
+    expect is_in_view(tab, board, (across, down)) and not tab.overflows_horizontally(css("html"))
+    (box, notebook) = (tab.bounding_box(board), tab.bounding_box(css(".notebook")))
+    is_beside = notebook.x > box.x + box.width
+    right = if is_beside { notebook.x + notebook.width } else { box.x + box.width }
+    expect F64(down) - (box.y + box.height) < 4.0 or F64(across) - (right - box.x) <= 32.0
+    if across >= 640 and down <= 468 { expect is_beside }
+  }
+}
+
+// The board fills this screen, with only the header and a thin margin round it.
+test "a swipe from any part of the board that draws nothing scrolls the page, and traces nothing" {
+  set_time_limit(120s)
+  tab = touch_screen_of((390, 664), "/?level=menace&case=1")
+  has_pencil = each(false, true)
+  if has_pencil { tab.press("a") }
+  for spot in Spot.all {
+    if spot is :doormat | :flour and not has_pencil { continue }
+    (box, at) = (tab.bounding_box(board), place_of(tab, spot))
+    from = Point(box.x, box.y) + at * (box.width / height)
+    swipe(tab, from, -90.0)
+    expect tab.bounding_box(board).y < box.y - 60.0
+    swipe(tab, from - Point(0.0, box.y - tab.bounding_box(board).y), 120.0)
+    expect tab.bounding_box(board).y == box.y
+  }
+
+  expect tab.stored(:local, "casebook") is none
+}
