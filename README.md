@@ -46,7 +46,7 @@ inspector can spoil a case, since the tracks are painted in the order that they 
   rejection drops steps, "Put it back" restores the tracing as it was, and never changes the bones.
   The offer is for the latest drop, and ends when the tracing changes in any tab, another case is
   opened, or the page is reloaded. Undo and dragging back make no offer.
-- "Start here" covers no track. On a phone's side, the whole board is in view beside the notebook.
+- "Start here" covers no track.
 
 The brief leaves the toes, the scuffs, the length of a stain, the hints and the bones open, so those
 are this page's choices. So is throwing away any walk whose clues would allow both verdicts.
@@ -61,6 +61,16 @@ are this page's choices. So is throwing away any walk whose clues would allow bo
 - A tap on "This way" takes the hinted turning, and a tap on any other flag takes no step. Nor does a
   tap beside a flag take a turning that's further off than the flag. A drag and the pencil go by the
   tracks, and take no notice of flags.
+
+### Screens
+
+- On a touch screen of at least 320 by 550, held either way, a case opens with its whole board in
+  view, as large as fits. The board is turned on an upright screen up to 700 wide, unless that's
+  nearly square.
+- The notebook is under the board on an upright screen and on one less than 640 wide, and otherwise
+  beside it. A window just 640 wide and at least 469 tall has it below too, for the larger board.
+- Where the notebook is under the board, a finger's drag on the board scrolls the page unless it
+  begins on something that it could trace. While the Pencil is on, every such drag does.
 
 ### A hint's reasons
 

@@ -1,14 +1,16 @@
-/* The board is as large as it can be while the whole page fits in the window. */
+/* The whole board fits under the header. If it can still be large, the legend fits under that. */
 .page {
   --notebook-width: 20.5rem;
-  --board-height: max(34rem, 100dvh - 12rem);
+  --board-height: min(100dvh - 4.85rem, max(34rem, 100dvh - 12rem));
+  --top: 0.75rem;
   box-sizing: content-box;
   max-width: calc(var(--board-height) * 1.5 + var(--notebook-width) + 1rem);
   margin-inline: auto;
-  padding: 0.75rem 1rem 1rem;
+  padding: var(--top) 1rem 1rem;
 }
 
 header {
+  grid-column: 1 / -1;
   display: flex;
   flex-wrap: wrap;
   align-items: center;
@@ -21,9 +23,10 @@ h1 { margin: 0; font-size: 1.9rem; line-height: 1.1; }
 hgroup p { margin: 0; }
 .costs { margin: 0; color: var(--muted-foreground); font-size: 0.85rem; line-height: 1.3; text-align: end; }
 
-main { display: grid; grid-template-columns: minmax(0, 1fr) var(--notebook-width); gap: 1rem; }
+main { display: grid; grid-template-columns: minmax(0, 1fr) var(--notebook-width); column-gap: 1rem; }
+.first-screen { display: contents; }
 
-.frame { align-self: start; overflow: hidden; scroll-margin: 0.5rem; border-radius: 1rem; box-shadow: 0 2px 10px #2c1a0a30; }
+.frame { overflow: hidden; scroll-margin: 0.5rem; border-radius: 1rem; box-shadow: 0 2px 10px #2c1a0a30; }
 
 /* Each dog's coat. */
 .biscuit { --coat: #e0a458; --ears: #9c5f28; --muzzle: #fdf0d8; }
@@ -32,20 +35,29 @@ main { display: grid; grid-template-columns: minmax(0, 1fr) var(--notebook-width
 .juniper { --coat: #c9703a; --ears: #7b3a18; --muzzle: #fdf0d8; }
 .mabel { --coat: #fbfaf6; --ears: #35302e; --muzzle: #e9e2d6; }
 
+/* A finger needs all the board that it can get, and its header has taller buttons. */
+@media (pointer: coarse) {
+  .page { --board-height: calc(100dvh - 5.36rem); }
+}
+
 /* A phone on its side has room for the board and a narrow notebook, and for little else. */
 @media (orientation: landscape) and (max-height: 500px) {
   .page { --notebook-width: 17.5rem; --board-height: calc(100dvh - 4.25rem); }
   hgroup p { display: none; }
 }
 
-@media (orientation: portrait), (max-width: 640px) {
-  .page { padding-inline: 0.5rem; }
-  main { grid-template-columns: minmax(0, 1fr); gap: 0.6rem; }
-}
+/* Here the header may take several rows. The board's room is as tall as the screen's width asks
+   for, with a hair for rounding, and shrinks if that's more than the header leaves. */
+.stacked { --shape: calc(3 / 2); padding-inline: 0.5rem; }
+.turned { --shape: calc(2 / 3); }
+.stacked main { grid-template-columns: minmax(0, 1fr); row-gap: 0.6rem; }
+.stacked .first-screen { display: flex; flex-direction: column; max-height: max(19rem, 100svh - var(--top)); }
+.stacked .room { container-type: size; height: calc((100vw - 1rem) / var(--shape) + 0.1px); }
+.stacked .frame { max-width: calc(100cqh * var(--shape)); margin-inline: auto; }
 
 /* The header is tight, so that the whole board fits under it at 390 by 664, and at 844 by 390. */
 @media (max-width: 700px), (orientation: landscape) and (max-height: 500px) {
-  .page { padding-top: 0.2rem; }
+  .page { --top: 0.2rem; }
   header { gap: 0 0.2rem; margin-bottom: 0.1rem; }
   h1 { font-size: 1.3rem; line-height: 1; }
   hgroup p, .costs { font-size: 0.8rem; line-height: 1.25; }

@@ -18,6 +18,4 @@
 .buttons { display: flex; gap: 0.4rem; }
 .buttons button { flex: auto; }
 
-@media (orientation: portrait), (max-width: 640px) {
-  .diary { flex: none; height: 9rem; }
-}
+:global(.stacked) .diary { flex: none; height: 9rem; }

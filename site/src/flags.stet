@@ -38,7 +38,9 @@ pub fn Flag.shape(self) -> Shape {
   }
 }
 
-fn Flag.as_seen(self, offset: Point) -> Point { if @is_turned { offset.turned() } else { offset } }
+fn Flag.as_seen(self, offset: Point) -> Point {
+  if @is_turned { offset.turned() } else { offset }
+}
 
 // How far a point of the floor plan is from the flag, which is 0 if the flag covers it.
 pub fn Flag.distance_to(self, point: Point) -> F64 {

@@ -1,4 +1,5 @@
-.legend { display: flex; flex-wrap: wrap; grid-column: 1 / -1; gap: 1rem 1.75rem; }
+.legend { display: flex; flex-wrap: wrap; grid-column: 1 / -1; gap: 1rem 1.75rem; margin-top: 1rem; }
+:global(.stacked) .legend { margin-top: 0; }
 article { display: flex; flex: 1 1 15rem; align-items: center; gap: 0.8rem; }
 .stains { flex: 1.6 1 27rem; }
 .toes { flex: 1.5 1 22.5rem; }

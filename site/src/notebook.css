@@ -49,13 +49,11 @@ progress { width: 100%; }
 .trail button { font-size: inherit; }
 
 /* Under the board, what has just happened comes first, and the tools stay within reach. */
-@media (orientation: portrait), (max-width: 640px) {
-  .notebook { gap: 0.7rem; padding: 0.8rem; }
-  .entry { order: -1; }
-  .title { margin-bottom: -0.5rem; }
-  .tools { position: sticky; bottom: 0; margin: -0.4rem; padding: 0.4rem; background: var(--card); }
-  .rejection { scroll-margin-bottom: 4.2rem; }
-}
+:global(.stacked) .notebook { gap: 0.7rem; padding: 0.8rem; }
+:global(.stacked) .entry { order: -1; }
+:global(.stacked) .title { margin-bottom: -0.5rem; }
+:global(.stacked) .tools { position: sticky; bottom: 0; margin: -0.4rem; padding: 0.4rem; background: var(--card); }
+:global(.stacked) .rejection { scroll-margin-bottom: 4.2rem; }
 
 /* A short screen has to hold all of a rejection's words. Beside the board, they're level with it. */
 @media (max-height: 640px) {

@@ -5,6 +5,7 @@ import ./game
 import ./geometry { Point }
 import ./hint
 import ./screen
+import ./scrolling
 import ./spots { Spot }
 import ./stroke { Aim, Lead, aim_at }
 
@@ -16,13 +17,14 @@ const repeat_pixels = 20.0
 const repeat_ms = 500.0
 
 // A press may be the first finger of a pinch, so it does nothing until it's lifted or dragged.
-type Gesture = undecided | drawing | ignored
+// A drag that has nothing to draw is a swipe.
+type Gesture = undecided | drawing | swiping | ignored
 
-// `flag` is the one that showed as the press came down, which may be gone before it's lifted.
 data Press {
   pointer: Int,
   start: Point,
-  flag: Flag?,
+  pixels_down: F64,  // How far below the top of the board it began.
+  flag: Flag?,       // The one that showed then, which may be gone before it's lifted.
   is_repeat: Bool,
   gesture: Gesture = :undecided,
 }
@@ -60,6 +62,7 @@ pub fn put_down(event: PointerEvent) {
   @press = Press {
     pointer: event.id,
     start: screen.point_of(event),
+    pixels_down: event.y,
     flag: @flag,
     is_repeat: is_repeat(event),
   }
@@ -78,14 +81,23 @@ pub fn move(event: PointerEvent) {
   point = screen.point_of(event)
   has_strayed = held.start.distance_to(point) > tap_slack
 
-  // A drag does nothing while the pencil is on, even one that began before the key was pressed.
-  if game.is_pencil_on and (has_strayed or held.gesture == :drawing) { return abandon() }
-  if held.gesture == :undecided and has_strayed and not held.stays_on_flag(point) {
-    begin(held.start, none)
+  // A drag draws nothing while the pencil is on, even one that began before the key was pressed.
+  if game.is_pencil_on and held.gesture == :drawing { return abandon() }
+  if held.gesture == :undecided and has_strayed {
+    if game.is_pencil_on {
+      settle(:swiping)
+    } else if not held.stays_on_flag(point) {
+      begin(held.start, none)
+    }
   }
 
   if @press?.gesture == :drawing {
     follow(aim_at(game.case, game.attempt, point, followed: @followed))
+  }
+
+  // Above the notebook, the board may leave a finger nowhere else to scroll from.
+  if @press?.gesture == :swiping and screen.is_stacked and (event.touch or event.pen) {
+    scrolling.slide_by(event.y - held.pixels_down)
   }
 }
 
@@ -114,7 +126,7 @@ fn begin(point: Point, flag: Flag?) {
   aim = stroke.aim_of_press(game.case, game.attempt, point, flag)
   if aim is :elsewhere(_) | :nothing {
     point_out_the_end()
-    return settle(:ignored)
+    return settle(:swiping)
   }
 
   point_out_the_end.stop()

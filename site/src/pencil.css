@@ -12,6 +12,4 @@ small { color: var(--muted-foreground); font-size: 0.8rem; font-weight: 400; }
 .drawn { color: inherit; font-weight: 600; }
 
 /* Under the board, the switch comes first, so that the two are in view together. */
-@media (orientation: portrait), (max-width: 640px) {
-  .pencil { order: -2; }
-}
+:global(.stacked) .pencil { order: -2; }

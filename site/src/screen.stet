@@ -1,15 +1,25 @@
-// On a phone that's held upright, the board is turned a quarter turn so as to fill the screen.
+// How the page suits its screen. On a phone that's held upright, the board is turned a quarter
+// turn so as to fill it.
 import ./floor_plan { height, width }
 import ./geometry { Point }
 
-const upright_phone = "(orientation: portrait) and (max-width: 700px)"
+// On a screen that's any nearer to square, the board is larger as it is.
+const upright_phone = "(max-aspect-ratio: 12/13) and (max-width: 700px)"
+
+// A phone's side of 640 has the notebook beside the board. A window of that width that's as tall as
+// 469 has room for the board right across it.
+const narrow = "(orientation: portrait), (width < 640px), (width = 640px) and (min-height: 469px)"
 
 pub var is_turned = Window.matches_media(upright_phone)
+
+// Whether the notebook is under the board, and not beside it.
+pub var is_stacked = Window.matches_media(narrow)
 
 task follow_window {
   loop {
     await Window.wait_for(["resize"])
     @is_turned = Window.matches_media(upright_phone)
+    @is_stacked = Window.matches_media(narrow)
   }
 }
 

@@ -340,9 +340,10 @@ fn is_on_screen(tab: BrowserTab, target: Str, size: (Int, Int)) -> Bool {
     and box.y + box.height <= F64(size.1)
 }
 
-// The swipes begin well inside the screen's right edge, on the board if that's what is there.
+// The swipes begin well inside the screen, on the board if that's there, but away from the first
+// turning.
 fn swipes_to(tab: BrowserTab, target: Str, size: (Int, Int)) -> Bool {
-  (x, middle) = (F64(size.0) * 0.8, F64(size.1) / 2.0)
+  (x, middle) = (F64(size.0) * (if size.0 > size.1 { 0.8 } else { 0.2 }), F64(size.1) / 2.0)
   for _ in 0..12 {
     if is_on_screen(tab, target, size) { return true }
     is_below = tab.bounding_box(target).y > 0.0
@@ -407,8 +408,8 @@ test "a swipe from any part of the board that draws nothing scrolls the page, an
     (box, at) = (tab.bounding_box(board), place_of(tab, spot))
     from = Point(box.x, box.y) + at * (box.width / height)
     swipe(tab, from, -90.0)
-    expect tab.bounding_box(board).y < box.y - 60.0
-    swipe(tab, from - Point(0.0, box.y - tab.bounding_box(board).y), 120.0)
+    expect (tab.bounding_box(board).y - (box.y - 90.0)).abs() <= 1.0
+    swipe(tab, from - Point(0.0, 90.0), 110.0)
     expect tab.bounding_box(board).y == box.y
   }
 

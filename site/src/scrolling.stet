@@ -1,4 +1,4 @@
-// Scrolls the page for the player, but never under a finger.
+// Scrolls the page for the player, but never out from under a finger.
 import browser
 
 var is_pointer_down = false
@@ -12,6 +12,9 @@ live is_held = @is_pointer_down or not @touched.is_empty()
 // reaching to the foot of the window.
 var foot = 0.0
 pub live least_height = if @is_held { @foot } else { 0.0 }
+
+// The browser can't tell a swipe on the board from a stroke, so it leaves the page to follow one.
+pub fn slide_by(down: F64) { window.scroll_by(0.0, -down) }
 
 pub action bring_into_view(id: Text) {
   restart if running

@@ -4,6 +4,4 @@
 .close-up { display: block; width: 100%; max-width: 20rem; height: auto; margin-inline: auto; border-radius: 0.7rem; background: #9dbf72; }
 
 /* Under the board, it shares the screen with the rejection's words. */
-@media (orientation: portrait), (max-width: 640px) {
-  .close-up { max-width: min(20rem, 30svh); }
-}
+:global(.stacked) .close-up { max-width: min(20rem, 30svh); }
