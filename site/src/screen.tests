@@ -3,7 +3,7 @@ import ./cases
 import ./floor_plan { position }
 import ./geometry { Bounds }
 import ./lanes
-import ./playing { heading }
+import ./playing { heading, traced }
 import ./spots { Spot }
 
 with test_tabs
@@ -414,4 +414,43 @@ test "a swipe from any part of the board that draws nothing scrolls the page, an
   }
 
   expect tab.stored(:local, "casebook") is none
+}
+
+fn middle_of(tab: BrowserTab, target: Str) -> Point {
+  box = tab.bounding_box(target)
+  Point(box.x + box.width / 2.0, box.y + box.height / 2.0)
+}
+
+// Taps a point of the window, whatever is there.
+fn tap_at(tab: BrowserTab, point: Point) {
+  tab.finger_down(css("html"), point.x, point.y - tab.bounding_box(css("html")).y)
+  tab.finger_up()
+}
+
+// Taps where Undo is to begin with, a second apart, until the tracing should be empty.
+fn expect_to_back_out(tab: BrowserTab, steps: Int) {
+  point = middle_of(tab, "Undo")
+  for left in reverse 0..steps {
+    wait(1s)
+    tap_at(tab, point)
+    expect traced(tab) == left and not tab.is_visible("Put it back")
+    expect middle_of(tab, "Undo").distance_to(point) < 0.1
+  }
+}
+
+test "on a tablet, each tap where Undo was takes back one step" {
+  set_time_limit(120s)
+  tab = touch_screen_of((1024, 690), "/")
+  tap_along(tab, [:teddy, :paint, :mud, :tulips])
+  expect_to_back_out(tab, 4)
+}
+
+test "ten taps at one point take back ten steps, whether or not a hint is showing" {
+  set_time_limit(120s)
+  size = each((844, 390), (390, 800), (1280, 800))
+  tab = touch_screen_of(size, "/?level=outlaw&case=1")
+  tap_along(tab, [:teddy, :cat, :mud, :slippers, :bowl, :cake, :slippers, :teddy, :mud, :flour])
+  if each(false, true) { tab.press("h") }
+  expect swipes_to(tab, "Undo", size)
+  expect_to_back_out(tab, 10)
 }
