@@ -454,3 +454,27 @@ test "ten taps at one point take back ten steps, whether or not a hint is showin
   expect swipes_to(tab, "Undo", size)
   expect_to_back_out(tab, 10)
 }
+
+// Everything that can come and go in the notebook is there to begin with. The page is scrolled as
+// far as still shows Undo, so it's left too short for its place if the notebook shrinks.
+test "on any screen, however it's scrolled, pressing Undo leaves it where it is" {
+  set_time_limit(120s)
+  size = each(small_screens + [(390, 800), (820, 1180), (844, 390), (1024, 690), (1280, 800)])
+  tab = touch_screen_of(size, "/?level=menace&case=1")
+  tab.store(:local, "casebook", `{"notes":{"menace-1":{"places":["flour","paint","ball","mud"]}}}`)
+  is_by_key = each(false, true)
+  tab.press("h")
+  tab.click("Go back there")
+  tab.press("h")
+  if is_by_key { tab.press("a") }
+  expect tab.is_visible("Put it back") and tab.count(css(".reason")) > 0
+  tab.focus("Undo")
+  tab.scroll_by(css("html"), 0.0, tab.bounding_box("Undo").y - 10.0)
+  expect is_on_screen(tab, "Undo", size)
+  if not is_by_key { return expect_to_back_out(tab, 3) }
+  point = middle_of(tab, "Undo")
+  for left in reverse 0..3 {
+    tab.press("enter")
+    expect traced(tab) == left and middle_of(tab, "Undo").distance_to(point) < 0.1
+  }
+}
