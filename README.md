@@ -71,6 +71,8 @@ are this page's choices. So is throwing away any walk whose clues would allow bo
   beside it. A window just 640 wide and at least 469 tall has it below too, for the larger board.
 - Where the notebook is under the board, a finger's drag on the board scrolls the page unless it
   begins on something that it could trace. While the Pencil is on, every such drag does.
+- While a tracing is unfinished, pressing Undo leaves it where it is. So Undo, Start over and Hint
+  are above the turnings, with "Put it back" just under them. In a closed case they come last.
 
 ### A hint's reasons
 

@@ -3,10 +3,13 @@
   --notebook-width: 20.5rem;
   --board-height: min(100dvh - 4.85rem, max(34rem, 100dvh - 12rem));
   --top: 0.75rem;
-  box-sizing: content-box;
-  max-width: calc(var(--board-height) * 1.5 + var(--notebook-width) + 1rem);
-  margin-inline: auto;
-  padding: var(--top) 1rem 1rem;
+  --side: max(1rem, (100vw - var(--board-height) * 1.5 - var(--notebook-width) - 1rem) / 2);
+  padding: var(--top) var(--side) 1rem;
+
+  /* Undo mustn't move as the notebook grows and shrinks. So a scrollbar takes its width from the
+     padding, and the browser doesn't scroll to keep some other part in its place. */
+  padding-right: calc(var(--side) - (100vw - 100%));
+  overflow-anchor: none;
 }
 
 header {

@@ -171,19 +171,21 @@ test "a wrong turning that slides under the pointer isn't picked out on the boar
   set_time_limit(120s)
   tab = open_tab(outlaw)
   choose(tab, ["teddy", "cat", "mud"])
-  pressed = tab.bounding_box("Hint")
-  tab.click("Hint")
-  expect tab.bounding_box("To the tulips").overlaps(pressed)
+  below = "Back to the doormat, after 0 steps"
+  resting = tab.bounding_box(below)
+  tab.hover(below)
+  tab.press("h")
+  expect tab.bounding_box("To the tulips").overlaps(resting)
   expect crossed_out(tab) == four_reasons and tab.count(css(".considered")) == 0
   tab.hover("To the flour")
   expect tab.count(css(".considered")) == 1
 }
 
-test "a double click on Hint doesn't take the wrong turning that slides under it" {
+test "a double click on Hint takes no turning, since Hint stays under the pointer" {
   set_time_limit(120s)
   tab = open_tab(outlaw)
   choose(tab, ["teddy", "cat", "mud"])
   pressed = tab.bounding_box("Hint")
   tab.double_click("Hint")
-  expect tab.bounding_box("To the tulips").overlaps(pressed) and crossed_out(tab) == four_reasons
+  expect tab.bounding_box("Hint").overlaps(pressed) and crossed_out(tab) == four_reasons
 }

@@ -14,12 +14,13 @@ import ./tracks { Swatch }
 import ./words
 
 pub view Notebook() {
-  <section class="notebook" aria-label="Notebook">
+  <section class="notebook" class.closed={game.is_solved} aria-label="Notebook">
     <div class="title">
       <h2>"{game.case.dog.label}'s afternoon"</h2>
       <Prize/>
     </div>
     <Progress/>
+    <Tools/>
     if game.has_pencil { <Pencil/> }
     <div class="entry" tabindex="-1">
       match game.outcome {
@@ -28,7 +29,6 @@ pub view Notebook() {
         :solved(verdict) => <Ending verdict={verdict}/>
       }
     </div>
-    <Tools/>
   </section>
 }
 
@@ -107,8 +107,8 @@ view Choice(step: Step, number: Int) {
     }
     aria-keyshortcuts="{number}"
     on.click={game.go(step.to)}
-    // The reasons can push a wrong turning under the pointer that has just pressed Hint. The board
-    // mustn't pick that one out as if it were the answer, so it waits for the pointer to move.
+    // The reasons can push a wrong turning under a resting pointer. The board mustn't pick that one
+    // out as if it were the answer, so it waits for the pointer to move.
     on.pointerenter={if not event.touch and @reason is none { game.consider(step) }}
     on.pointermove={if not event.touch and @reason is not none { game.consider(step) }}
     on.pointerleave={game.consider(none)}
@@ -176,6 +176,7 @@ fn try_again(kept: Size) {
   scrolling.bring_into_view("frame")
 }
 
+// These come before everything that changes its height, so that Undo stays under a finger.
 view Tools() {
   live is_blank = game.attempt.route.is_empty()
 
@@ -195,7 +196,7 @@ view Tools() {
       disabled={@is_blank or game.is_solved}
       data-tip="Take back a step"
       data-tip-keys="Backspace"
-      on.click={game.undo()}
+      on.click={scrolling.undo_in_place()}
     >
       <Icon name={icons.undo_2}/>"Undo"
     </button>

@@ -11,5 +11,5 @@ small { color: var(--muted-foreground); font-size: 0.8rem; font-weight: 400; }
 .guesses small { flex: none; }
 .drawn { color: inherit; font-weight: 600; }
 
-/* Under the board, the switch comes first, so that the two are in view together. */
+/* Under the board, the switch comes early, so that the two are in view together. */
 :global(.stacked) .pencil { order: -2; }

@@ -394,6 +394,7 @@ test "on any touch screen, held either way, the whole board is in view and as la
     right = if is_beside { notebook.x + notebook.width } else { box.x + box.width }
     expect F64(down) - (box.y + box.height) < 4.0 or F64(across) - (right - box.x) <= 32.0
     if across >= 640 and down <= 468 { expect is_beside }
+    expect not tab.overflows_horizontally(css(".notebook"))
   }
 }
 

@@ -1,5 +1,7 @@
 // Scrolls the page for the player, but never out from under a finger.
 import browser
+import ./clues { Step }
+import ./game
 
 var is_pointer_down = false
 
@@ -8,10 +10,23 @@ var touched = List<Element>()
 
 live is_held = @is_pointer_down or not @touched.is_empty()
 
-// If a scrolled page got shorter, the browser would slide it down. So while it's held, it goes on
-// reaching to the foot of the window.
+// The tracing that the latest Undo left.
+var undone_to: List<Step>? = none
+
+// If a scrolled page got shorter, the browser would slide it down. So while it's held, and between
+// one Undo and the next, it goes on reaching to the foot of the window.
 var foot = 0.0
-pub live least_height = if @is_held { @foot } else { 0.0 }
+pub live least_height = if @is_held or @undone_to == game.attempt.route { @foot } else { 0.0 }
+
+fn note_foot() {
+  @foot = if window.scroll_y > 0.0 { window.scroll_y + F64(window.inner_height) } else { 0.0 }
+}
+
+pub fn undo_in_place() {
+  note_foot()
+  game.undo()
+  @undone_to = game.attempt.route
+}
 
 // The browser can't tell a swipe on the board from a stroke, so it leaves the page to follow one.
 pub fn slide_by(down: F64) { window.scroll_by(0.0, -down) }
@@ -41,7 +56,7 @@ task watch_presses {
 
 fn press_pointer() {
   @is_pointer_down = true
-  @foot = if window.scroll_y > 0.0 { window.scroll_y + F64(window.inner_height) } else { 0.0 }
+  note_foot()
 }
 
 fn release_pointer() {
