@@ -123,6 +123,19 @@ built site in headless Chromium on four cores. The search has no limit, so a lat
 - An arrow is plain to see, isn't like a print, and hides neither a crossing nor its track's stain.
   On a crowded track it's smaller, and may reach onto the rim of a spot.
 
+## Rough edges
+
+The owner has decided that these may stay.
+
+- On an upright phone, a hint's reasons are below the screen until you scroll, and on a short one so
+  is the verdict.
+- A tap on the name of the spot that you're at can take a turning that runs beneath the name.
+- A slow second tap on "Next case" can land on Hint in the new case, and cost a bone.
+- Undo after a rejection takes back only the basket, so the yarn can get longer.
+- A damaged casebook opens empty, with no notice.
+- If two tabs save within a few milliseconds, one can lose a step or an arrow, even in another case,
+  since a browser's storage has no lock.
+
 ## What's proved
 
 The proofs are about the rules, for every case and every tracing. They take a case as a list of its
@@ -215,8 +228,7 @@ what's proved is that any answer that comes is right, and not that one comes.
 - Which controls offer "Put it back", that it's saved and leaves the bones alone, and that another
   tab's move ends the offer.
 - When the pencil is on, which track a tap means, that the board then takes no step, and that arrows
-  are saved, shared between tabs, shown and put into words. As with tracings, two tabs that save
-  within a few milliseconds of each other can lose one change, since a browser's storage has no lock.
+  are saved, shared between tabs, shown and put into words.
 - That an arrow touches no other track and leaves a print clear, in 66 Menaces and 66 Outlaws, and
   that its place doesn't tell the track's direction. For two Outlaws, one of them on a phone, the
   tests read every arrow from the pixels, with the crossings and the untraced tracks' stains.
@@ -225,8 +237,12 @@ what's proved is that any answer that comes is right, and not that one comes.
   found doesn't say that each is counted once.
 - That a rejection comes into view on five sizes of screen, and that the board stays put while a finger
   or the mouse is down.
-- Dragging, tapping, pinching, the keys, the keyboard's way to each tooltip, and the layout on
-  small screens, including the line about what costs bones.
+- Which turning a tap or a drag means, all along every turning on the real walks of 36 cases. That a
+  repeated tap takes one step, and what a tap on each flag does, with a mouse and with a finger.
+- That the whole board is in view and as large as fits on 171 touch screens, that swipes reach the
+  notebook on eight, and that Undo stays put on thirteen. Touch is only Chromium's emulation of it.
+- Pinching, the keys, the keyboard's way to each tooltip, and the rest of the layout on small screens,
+  including the line about what costs bones.
 
 The tests also compare the judge with a plain model, on thousands of routes through real cases, and
 the hints with another, at every turning of twenty cases.

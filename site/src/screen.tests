@@ -398,6 +398,20 @@ test "on any touch screen, held either way, the whole board is in view and as la
   }
 }
 
+// On the first three there's hardly a pixel to spare under the board.
+test "where the board has room to fill the screen's width, it gives none of that up" {
+  set_time_limit(120s)
+  tab = touch_screen_of((390, 800), "/")
+  boards: List<(Int, Int, F64)> = [
+    (390, 663, 374.0), (640, 481, 624.0), (1192, 630, 816.0), (744, 1040, 728.0),
+    (1024, 690, 648.0),
+  ]
+  for (across, down, wide) in boards {
+    tab.resize(across, down)
+    expect is_in_view(tab, board, (across, down)) and tab.bounding_box(board).width == wide
+  }
+}
+
 // The board fills this screen, with only the header and a thin margin round it.
 test "a swipe from any part of the board that draws nothing scrolls the page, and traces nothing" {
   set_time_limit(120s)
