@@ -1,10 +1,11 @@
 import crc
 import random
 import test_tabs { css, open_tab }
-import ./playing
 import ./attempt { Attempt }
+import ./casebook { CaseId }
 import ./clues { Overlap, Step }
 import ./floor_plan { position }
+import ./playing { store_tracing, traced }
 import ./rebuttal { rebut }
 
 test "a case's picture has just what its evidence has" {
@@ -182,14 +183,13 @@ test "whatever the route, the page names the wrong turning just when it comes be
     while case.mystery.solutions.any(it => it[..wrong] == route[..wrong]) { wrong += 1 }
     gaps.add(blamed - wrong)
 
-    names = route.map(step => "\"{step.to.name}\"").join(",")
-    tab.store(:local, "casebook", `{"notes":{"menace-7":{"places":[` + names + "]}}}")
+    store_tracing(tab, CaseId { level: :menace, number: 7 }, route.map(step => step.to))
     (from, to) = (route[wrong - 1].from.label, route[wrong - 1].to.label)
     sentence = "No route can be finished after step {wrong}, from the {from} to the {to}."
     said = tab.texts(css("[role=alert] p")).filter(it => it.starts_with("No route"))
     expect said == if wrong < blamed { [sentence] } else { List<Text>() }
     tab.click("Try again from the {from}")
-    expect playing.traced(tab) == wrong - 1
+    expect traced(tab) == wrong - 1
   }
 
   expect gaps.has(0) and gaps.has(1)

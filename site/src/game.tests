@@ -1,12 +1,9 @@
 import json
 import random
 import test_tabs { BrowserTab, css, open_blank_tab, open_tab, wait }
-import ./playing { choose, heading, solution, traced }
+import ./playing { choose, heading, prize, solution, total, traced }
 
 with test_tabs
-
-fn prize(tab: BrowserTab) -> Text { tab.name_of(css(".prize")) }
-fn total(tab: BrowserTab) -> Text { tab.name_of(css(".total")) }
 
 test "a link opens its case, and a bad link opens the first" {
   tab = open_tab("/?level=scamp&case=7")

@@ -1,5 +1,5 @@
 import test_tabs { BrowserTab, css, open_tab, role }
-import ./playing { choose, heading, traced }
+import ./playing { choose, heading, prize, traced }
 
 with test_tabs
 
@@ -19,8 +19,6 @@ fn crossed_out(tab: BrowserTab) -> List<Text> {
   lines
 }
 
-fn prize(tab: BrowserTab) -> Text { tab.name_of(css(".prize")) }
-
 fn leads_on_to(tab: BrowserTab, place: Str) -> Bool {
   tab.texts(css(".hint p")) == ["So far, so good. The scent leads on to the {place}."]
 }
@@ -32,7 +30,7 @@ test "a hint shows the way on, costs a bone, and goes when the tracing moves" {
   tab.click("Hint")
   expect tab.texts(css(".hint p")) == ["So far, so good. The scent leads on to the tulips."]
   expect tab.attribute(css(".flag"), "transform") == "translate(1000.0 206.0)"
-  expect tab.is_disabled("Hint") and tab.name_of(css(".prize")) == "2 bones to earn"
+  expect tab.is_disabled("Hint") and prize(tab) == "2 bones to earn"
   choose(tab, ["tulips"])
   expect tab.count(css(".hint")) == 0 and tab.count(css(".flag")) == 0 and tab.is_enabled("Hint")
 }
@@ -77,7 +75,7 @@ test "a hint doesn't follow the player to another case" {
   tab.click("Hint")
   expect tab.count(css(".hint")) == 1
   tab.click("Following case")
-  expect tab.count(css(".hint")) == 0 and tab.name_of(css(".prize")) == "3 bones to earn"
+  expect tab.count(css(".hint")) == 0 and prize(tab) == "3 bones to earn"
 }
 
 test "a hint crosses out the wrong turnings, and the toes come before the prints" {

@@ -1,5 +1,5 @@
 import test_tabs { BrowserTab, css, open_tab, wait }
-import ./playing { heading, traced }
+import ./playing { choose, heading, prize, solution, traced }
 
 with test_tabs
 
@@ -13,8 +13,7 @@ test "the number keys take the turnings as they're listed, and Backspace takes o
   tab.press("h")
   tab.press("h")
   tab.press("h")
-  expect tab.count(css(".hint")) == 1
-    and tab.attribute(css(".prize"), "aria-label") == "2 bones to earn"
+  expect tab.count(css(".hint")) == 1 and prize(tab) == "2 bones to earn"
 }
 
 test "a number key that's held down takes just one turning" {
@@ -45,12 +44,8 @@ test "the keyboard can find out that a rejection costs bones" {
 test "whatever has a tooltip can be reached by the keyboard, at every stage of a case" {
   set_time_limit(120s)
   tab = open_tab("/")
-  stages: List<List<Text>> = [
-    ["teddy"],
-    ["teddy", "paint", "mud", "cat", "basket"],
-    playing.solution,
-  ]
-  playing.choose(tab, stages[each(0..3)])
+  stages: List<List<Text>> = [["teddy"], ["teddy", "paint", "mud", "cat", "basket"], solution]
+  choose(tab, stages[each(0..3)])
   expect tab.count(css("[data-tip]")) > 0
   expect tab.count(css("[data-tip]:not(button, [tabindex='0'])")) == 0
 }
@@ -58,7 +53,7 @@ test "whatever has a tooltip can be reached by the keyboard, at every stage of a
 test "the keyboard can put a tracing back, by its key or by its button" {
   set_time_limit(120s)
   tab = open_tab("/")
-  playing.choose(tab, ["teddy", "paint"])
+  choose(tab, ["teddy", "paint"])
   tab.press_in("Start over", "enter")
   tab.press("p")
   expect traced(tab) == 2

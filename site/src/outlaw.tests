@@ -1,7 +1,7 @@
 import test_tabs { css, open_tab }
 import ./cases { Case, Number }
 import ./mystery { Walk }
-import ./playing { choose, heading }
+import ./playing { choose, heading, prize, total }
 import ./spots { Spot }
 
 // A Menace's walk, with all but its first and last stretches scuffed.
@@ -107,12 +107,12 @@ test "an Outlaw is solved, rewarded and linked like any other case" with test_ta
   tab = open_tab("/?level=outlaw&case=1")
   expect tab.has_text(css(".legend"), "An Outlaw scuffs all but its first and last stretches")
   choose(tab, cases.generate(:outlaw, 1).mystery.real_walk.map(step => step.to.label))
-  expect tab.count(css(".runner")) == 1 and tab.name_of(css(".prize")) == "3 bones earned"
+  expect tab.count(css(".runner")) == 1 and prize(tab) == "3 bones earned"
   tab.click("Skip to the verdict")
   expect heading(tab) == "The cake fell before the bath" and tab.count(css(".aside")) == 0
   tab.visit("/?level=outlaw")
   expect tab.address() == "/?level=outlaw&case=2"
-  expect tab.name_of(css(".total")) == "3 bones in all"
+  expect total(tab) == "3 bones in all"
 }
 
 test "a link to an Outlaw gives the same case on every visit" with test_tabs {

@@ -1,10 +1,11 @@
 import test_tabs { BrowserTab, css, open_blank_tab, open_tab, wait }
+import ./casebook { CaseId }
 import ./cases { Case }
 import ./clues { Step }
 import ./floor_plan { position }
 import ./gait
 import ./levels { Level }
-import ./playing { choose, heading, traced }
+import ./playing { choose, heading, prize, puppy_1, store_tracing, traced }
 import ./spots { Spot }
 
 with test_tabs
@@ -124,7 +125,7 @@ test "pressing the basket after a short cut doesn't hand the same route in again
   press_and_drag(tab, [:doormat, :flour, :basket])
   tab.pointer_up()
   for _ in 0..3 { tap(tab, position(:basket)) }
-  expect tab.attribute(css(".prize"), "aria-label") == "2 bones to earn"
+  expect prize(tab) == "2 bones to earn"
   tap(tab, position(:flour))
   expect heading(tab) == "At the flour"
 }
@@ -149,13 +150,7 @@ test "a tap that slips off the edge of a spot doesn't go on to the basket" {
   tab = open_tab("/?level=menace&case=1")
   to_basket = cases.generate(:menace, 1).curves[22]
   shaky_tap(tab, to_basket.pose_at(45.0).point, to_basket.pose_at(48.0).point)
-  expect heading(tab) == "At the flour" and tab.name_of(css(".prize")) == "3 bones to earn"
-}
-
-// Puts the first case's tracing back to these spots.
-fn restore(tab: BrowserTab, places: [Spot]) {
-  names = places.map(spot => "\"{spot.name}\"").join(",")
-  tab.store(:local, "casebook", `{"notes":{"puppy-1":{"places":[` + names + "]}}}")
+  expect heading(tab) == "At the flour" and prize(tab) == "3 bones to earn"
 }
 
 // Tracks meet the spots ahead, behind and in hand at these edges, where a shake matters most.
@@ -166,10 +161,10 @@ test "a tap does what it would with a steady hand, whichever way the hand shakes
   for way in [curve, curve.reversed()] {
     (inside, outside) = (way.pose_at(41.0).point, way.pose_at(52.0).point)
     for (down, up) in [(inside, outside), (outside, inside)] {
-      restore(tab, [:teddy, :paint, :mud])
+      store_tracing(tab, puppy_1, [:teddy, :paint, :mud])
       tap(tab, down)
       steady = heading(tab)
-      restore(tab, [:teddy, :paint, :mud])
+      store_tracing(tab, puppy_1, [:teddy, :paint, :mud])
       shaky_tap(tab, down, up)
       expect heading(tab) == steady and 2 <= traced(tab) <= 4
     }
@@ -199,7 +194,7 @@ test "a pinch that begins on the basket doesn't hand the route in" {
   tab = touch_screen_at("/?level=menace&case=1")
   tab.click("To the flour")
   pinch(tab, position(:basket), position(:cat))
-  expect heading(tab) == "At the flour" and tab.name_of(css(".prize")) == "3 bones to earn"
+  expect heading(tab) == "At the flour" and prize(tab) == "3 bones to earn"
 }
 
 // The tracing has the basket ahead of it, or a turning, or has been rejected at the mud.
@@ -207,7 +202,7 @@ test "a pinch changes nothing, wherever either finger lands" {
   set_time_limit(120s)
   tab = touch_screen_at("/")
   short_cut: List<Spot> = [:teddy, :paint, :mud, :cat, :basket]
-  restore(tab, short_cut[..each(3, 4, 5)])
+  store_tracing(tab, puppy_1, short_cut[..each(3, 4, 5)])
   (before, bare_floor) = (tab.stored(:local, "casebook"), Point(300.0, 560.0))
   landings = short_cut[1..].map(position) + [along(3, 0.7), along(10, 0.7)]
   for landing in landings {
@@ -231,7 +226,7 @@ fn finger_drag(tab: BrowserTab, points: [Point]) {
 test "a finger can pick up the yarn after a rejection, and draw on" {
   set_time_limit(120s)
   tab = touch_screen_at("/")
-  restore(tab, [:teddy, :paint, :mud, :cat, :basket])
+  store_tracing(tab, puppy_1, [:teddy, :paint, :mud, :cat, :basket])
   finger_drag(tab, [position(:mud), position(:tulips)])
   expect heading(tab) == "At the tulips" and traced(tab) == 4
 }
@@ -280,7 +275,7 @@ test "anywhere else on a rejected board, a finger scrolls down to the reason" {
 test "a finger can put a tracing back, but going back along the yarn makes no offer" {
   set_time_limit(120s)
   tab = touch_screen_at("/")
-  restore(tab, [:teddy, :paint, :mud, :cat, :basket])
+  store_tracing(tab, puppy_1, [:teddy, :paint, :mud, :cat, :basket])
   tab.tap("Start over")
   tab.tap("Put it back")
   expect heading(tab) == "That track came later"
@@ -301,7 +296,7 @@ test "picking up the yarn after a rejection can be put back, at no further cost"
   expect (tab.stored(:local, "casebook") else "").contains(
     `"places":["teddy","paint","mud","cat","basket"],"slips":1,`
   )
-  expect tab.name_of(css(".prize")) == "2 bones to earn"
+  expect prize(tab) == "2 bones to earn"
 }
 
 fn track_between(case: Case, one: Spot, other: Spot) -> Int {
@@ -436,7 +431,7 @@ test "a double click or tap on a track takes one step, and costs no bone" {
   choose(tab, ["cake", "flour"])
   for _ in 0..2 { draw(tab, hand, [at_pixel(314.0, 262.0)]) }
   expect heading(tab) == "At the food bowl" and tab.is_visible("3 of 16 stretches traced")
-  expect tab.name_of(css(".prize")) == "3 bones to earn"
+  expect prize(tab) == "3 bones to earn"
 }
 
 test "a later click in the same place counts, and so does a drag straight after a click" {
@@ -485,11 +480,6 @@ fn places_with_two_turnings(case: Case) -> List<(Int, Point)> {
   found
 }
 
-fn restore_walk(tab: BrowserTab, key: Str, case: Case, count: Int) {
-  names = case.mystery.real_walk[..count].map(step => "\"{step.to.name}\"").join(",")
-  tab.store(:local, "casebook", `{"notes":{"` + key + `":{"places":[` + names + "]}}}")
-}
-
 test "however a tap is repeated within half a second, it traces what one tap does" {
   set_time_limit(120s)
   (hand, level, number) = each((Hand.mouse, Level.menace, 3), (Hand.finger, Level.scamp, 1))
@@ -498,7 +488,7 @@ test "however a tap is repeated within half a second, it traces what one tap doe
   places = places_with_two_turnings(case)
   expect places.size >= 3
   for index, (at, point) in places {
-    restore_walk(tab, "{level.name}-{number}", case, at)
+    store_tracing(tab, CaseId { level, number }, case.mystery.real_walk[..at].map(it => it.to))
     draw(tab, hand, [point])
 
     // The hand comes down again sooner or later, a little to one side, and perhaps a third time.
@@ -574,7 +564,7 @@ test "a tap on \"This way\" takes the hinted turning" {
   tab.click("Hint")
   draw(tab, hand, [on_the_flag(tab, 0.5, 0.5)])
   expect heading(tab) == "At the teddy" and tab.is_visible("5 of 11 stretches traced")
-  expect tab.name_of(css(".prize")) == "2 bones to earn"
+  expect prize(tab) == "2 bones to earn"
 }
 
 test "with the pencil on, a tap on \"This way\" takes no step, and the hint stays" {
@@ -598,7 +588,7 @@ test "a tap on \"Look again\" takes no step" {
 
 // Brings up a flag, some steps into the first Menace. For "Look again" it takes a wrong turning.
 fn raise_flag(tab: BrowserTab, hand: Hand, case: Case, count: Int, words: Str) {
-  restore_walk(tab, "menace-1", case, count)
+  store_tracing(tab, CaseId { level: :menace }, case.mystery.real_walk[..count].map(it => it.to))
   wait(3s)
   if words == "Look again" {
     tab.press("h")

@@ -2,7 +2,7 @@ import json
 import test_tabs { BrowserTab, css, open_blank_tab, open_tab, role }
 import ./casebook { CaseId, Casebook, Notes }
 import ./cases { Number }
-import ./playing { choose, heading, traced }
+import ./playing { choose, heading, prize, traced }
 import ./drawing
 
 with test_tabs
@@ -15,8 +15,6 @@ fn is_on(tab: BrowserTab) -> Bool { tab.count(css(".guesses")) == 1 and tab.is_c
 fn is_off(tab: BrowserTab) -> Bool {
   tab.count(css(".guesses")) == 0 and not tab.is_checked(switch)
 }
-
-fn prize(tab: BrowserTab) -> Text { tab.name_of(css(".prize")) }
 
 // In Menace 1, the fifth row is for the gnome and the paint, and the sixth for the mud and the
 // slippers.

@@ -1,9 +1,10 @@
 import test_tabs { BrowserTab, css, open_blank_tab, open_tab, role, wait }
+import ./casebook { CaseId }
 import ./cases
 import ./floor_plan { position }
 import ./geometry { Bounds }
 import ./lanes
-import ./playing { heading, traced }
+import ./playing { heading, store_tracing, traced }
 import ./spots { Spot }
 
 with test_tabs
@@ -110,8 +111,7 @@ const long_way: List<Spot> = [
 
 fn a_step_from_rejection(size: (Int, Int)) -> BrowserTab {
   tab = touch_screen_of(size, "/?level=scamp&case=68")
-  names = long_way.map(spot => "\"{spot.name}\"").join(",")
-  tab.store(:local, "casebook", `{"notes":{"scamp-68":{"places":[` + names + "]}}}")
+  store_tracing(tab, CaseId { level: :scamp, number: 68 }, long_way)
   tab
 }
 
@@ -476,7 +476,7 @@ test "on any screen, however it's scrolled, pressing Undo leaves it where it is"
   set_time_limit(120s)
   size = each(small_screens + [(390, 800), (820, 1180), (844, 390), (1024, 690), (1280, 800)])
   tab = touch_screen_of(size, "/?level=menace&case=1")
-  tab.store(:local, "casebook", `{"notes":{"menace-1":{"places":["flour","paint","ball","mud"]}}}`)
+  store_tracing(tab, CaseId { level: :menace }, [:flour, :paint, :ball, :mud])
   is_by_key = each(false, true)
   tab.press("h")
   tab.click("Go back there")

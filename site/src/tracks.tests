@@ -1,12 +1,13 @@
 // A player has only the picture to go by, so these tests read the clues back from screenshots.
 import test_tabs { BrowserTab, css, open_blank_tab }
+import ./casebook { CaseId }
 import ./cases { Case, Crossing, Number }
 import ./drawing { prints_of }
 import ./floor_plan { position }
 import ./gait { footfalls }
 import ./levels { Level }
 import ./photo { Color, Photo, Screenshots }
-import ./playing { choose }
+import ./playing { choose, store_tracing }
 import ./reading { has_edge, has_gap, ink_of, read_print }
 import ./spots { Spot }
 
@@ -232,21 +233,9 @@ test "every arrow is plain to see, beside the yarn and on a phone, and the clues
   set_time_limit(10m)
   (number, is_phone) = each((2, false), (46, true))
   (tab, case) = (open_case(:outlaw, number), cases.generate(:outlaw, number))
-  names = case.mystery.real_walk[..6].map(step => "\"{step.to.name}\"").join(",")
-  drawn = case.mystery.evidence.stretches
-    .filter(it => it.is_scuffed)
-    .map(it => "\{\"from\":\"{it.from.name}\",\"to\":\"{it.to.name}\"}")
-  tab.store(
-    :local,
-    "casebook",
-    `{"notes":{"outlaw-`
-      + "{number}"
-      + `":{"places":[`
-      + names
-      + `],"arrows":[`
-      + drawn.join(",")
-      + "]}}}",
-  )
+  places = case.mystery.real_walk[..6].map(step => step.to)
+  scuffs = case.mystery.evidence.stretches.filter(it => it.is_scuffed)
+  store_tracing(tab, CaseId { level: :outlaw, number }, places, arrows: scuffs)
   if is_phone { tab.resize(390, 844, pixel_ratio: 4.0) }
   view = Photo.of(tab, "arrows-{number}", if is_phone { 4.0 } else { 2.0 }).inside(tab, ".board")
   board = if is_phone { view.from(Point(720.0, 0.0), Point(0.0, 1.0)) } else { view }
