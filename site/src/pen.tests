@@ -1,36 +1,20 @@
-import test_tabs { BrowserTab, css, open_blank_tab, open_tab, wait }
+import test_tabs { BrowserTab, css, open_tab, wait }
 import ./casebook { CaseId }
 import ./cases { Case }
 import ./clues { Step }
 import ./floor_plan { position }
 import ./gait
+import ./geometry { Point }
 import ./levels { Level }
 import ./playing { choose, heading, prize, puppy_1, store_tracing, traced }
+import ./pointing {
+  Hand, along, at_pixel, board, draw, finger_drag, is_turned, mouse_drag, on_the_plan, open_for,
+  open_touch_screen, pinch, point_at, press_and_drag, scroll_to_top, slide_to, tap, tap_along,
+  touch, track_between,
+}
 import ./spots { Spot }
 
 with test_tabs
-
-const board = css(".board")
-
-fn point_at(tab: BrowserTab, point: Point) { tab.point_at(board, point.x, point.y) }
-
-fn tap(tab: BrowserTab, point: Point) {
-  point_at(tab, point)
-  tab.pointer_down()
-  tab.pointer_up()
-}
-
-fn press_and_drag(tab: BrowserTab, places: [Spot]) {
-  point_at(tab, position(places[0]))
-  tab.pointer_down()
-  for spot in places[1..] { point_at(tab, position(spot)) }
-}
-
-// A point on one of the first case's tracks, by its share of the way along.
-fn along(stretch: Int, share: F64) -> Point {
-  curve = cases.generate(:puppy, 1).curves[stretch]
-  curve.pose_at(curve.length * share).point
-}
 
 test "one stroke along the prints solves a case" {
   set_time_limit(120s)
@@ -96,12 +80,9 @@ test "a rejection stays until the yarn is picked up where it stops" {
 
 test "an interrupted touch keeps its whole stretches, and drops the one in hand" {
   set_time_limit(120s)
-  tab = open_blank_tab()
-  tab.add_touch_screen()
-  tab.visit("/")
-  (start, partway) = (position(:teddy), along(1, 0.7))
-  tab.finger_down(board, start.x, start.y)
-  tab.finger_move(board, partway.x, partway.y)
+  tab = open_touch_screen("/")
+  touch(tab, position(:teddy))
+  slide_to(tab, along(1, 0.7))
   expect tab.count(css(".lead")) == 1
   tab.cancel_touch()
   expect traced(tab) == 1 and tab.count(css(".lead")) == 0
@@ -109,12 +90,9 @@ test "an interrupted touch keeps its whole stretches, and drops the one in hand"
 
 test "a second finger doesn't draw" {
   set_time_limit(120s)
-  tab = open_blank_tab()
-  tab.add_touch_screen()
-  tab.visit("/")
-  (start, next) = (position(:doormat), position(:teddy))
-  tab.finger_down(board, start.x, start.y)
-  tab.finger_down(board, next.x, next.y, finger: 2)
+  tab = open_touch_screen("/")
+  touch(tab, position(:doormat))
+  touch(tab, position(:teddy), finger: 2)
   tab.finger_up(finger: 2)
   expect traced(tab) == 0
 }
@@ -138,18 +116,11 @@ test "the yarn in hand starts from here, even against the toes" {
   expect (tab.attribute(css(".lead path:first-child"), "d") else "").starts_with("M548.0 530.0")
 }
 
-fn shaky_tap(tab: BrowserTab, down: Point, up: Point) {
-  point_at(tab, down)
-  tab.pointer_down()
-  point_at(tab, up)
-  tab.pointer_up()
-}
-
 test "a tap that slips off the edge of a spot doesn't go on to the basket" {
   set_time_limit(120s)
   tab = open_tab("/?level=menace&case=1")
   to_basket = cases.generate(:menace, 1).curves[22]
-  shaky_tap(tab, to_basket.pose_at(45.0).point, to_basket.pose_at(48.0).point)
+  mouse_drag(tab, [to_basket.pose_at(45.0).point, to_basket.pose_at(48.0).point])
   expect heading(tab) == "At the flour" and prize(tab) == "3 bones to earn"
 }
 
@@ -165,33 +136,15 @@ test "a tap does what it would with a steady hand, whichever way the hand shakes
       tap(tab, down)
       steady = heading(tab)
       store_tracing(tab, puppy_1, [:teddy, :paint, :mud])
-      shaky_tap(tab, down, up)
+      mouse_drag(tab, [down, up])
       expect heading(tab) == steady and 2 <= traced(tab) <= 4
     }
   }
 }
 
-fn touch_screen_at(address: Str) -> BrowserTab {
-  tab = open_blank_tab(browser: "touch")
-  tab.add_touch_screen()
-  tab.visit(address)
-  tab
-}
-
-// The fingers come down one after the other, and move apart.
-fn pinch(tab: BrowserTab, first: Point, second: Point) {
-  apart = (second - first).unit() * 30.0
-  tab.finger_down(board, first.x, first.y)
-  tab.finger_down(board, second.x, second.y, finger: 2)
-  tab.finger_move(board, second.x + apart.x, second.y + apart.y, finger: 2)
-  tab.finger_move(board, first.x - apart.x, first.y - apart.y)
-  tab.finger_up(finger: 2)
-  tab.finger_up()
-}
-
 test "a pinch that begins on the basket doesn't hand the route in" {
   set_time_limit(120s)
-  tab = touch_screen_at("/?level=menace&case=1")
+  tab = open_touch_screen("/?level=menace&case=1")
   tab.click("To the flour")
   pinch(tab, position(:basket), position(:cat))
   expect heading(tab) == "At the flour" and prize(tab) == "3 bones to earn"
@@ -200,7 +153,7 @@ test "a pinch that begins on the basket doesn't hand the route in" {
 // The tracing has the basket ahead of it, or a turning, or has been rejected at the mud.
 test "a pinch changes nothing, wherever either finger lands" {
   set_time_limit(120s)
-  tab = touch_screen_at("/")
+  tab = open_touch_screen("/")
   short_cut: List<Spot> = [:teddy, :paint, :mud, :cat, :basket]
   store_tracing(tab, puppy_1, short_cut[..each(3, 4, 5)])
   (before, bare_floor) = (tab.stored(:local, "casebook"), Point(300.0, 560.0))
@@ -212,36 +165,25 @@ test "a pinch changes nothing, wherever either finger lands" {
   }
 
   // And the board still answers to one finger.
-  tab.finger_down(board, position(:mud).x, position(:mud).y)
-  tab.finger_up()
+  tap_along(tab, [:mud])
   expect heading(tab) == "At the mud"
-}
-
-fn finger_drag(tab: BrowserTab, points: [Point]) {
-  tab.finger_down(board, points[0].x, points[0].y)
-  for point in points[1..] { tab.finger_move(board, point.x, point.y) }
-  tab.finger_up()
 }
 
 test "a finger can pick up the yarn after a rejection, and draw on" {
   set_time_limit(120s)
-  tab = touch_screen_at("/")
+  tab = open_touch_screen("/")
   store_tracing(tab, puppy_1, [:teddy, :paint, :mud, :cat, :basket])
   finger_drag(tab, [position(:mud), position(:tulips)])
   expect heading(tab) == "At the tulips" and traced(tab) == 4
 }
 
-// Where a spot is on the board of a phone that's held upright.
-fn turned(spot: Spot) -> Point {
-  Point(floor_plan.height - position(spot).y, position(spot).x)
-}
-
 fn phone_after(level: Str, places: [Text]) -> BrowserTab {
-  tab = touch_screen_at("/?level={level}&case=1")
+  tab = open_touch_screen("/?level={level}&case=1")
   choose(tab, places)
   tab.resize(390, 664)
   wait(1s)
-  tab.scroll_by(css("body"), 0.0, -2000.0)
+  scroll_to_top(tab)
+  expect is_turned(tab)
   tab
 }
 
@@ -261,20 +203,20 @@ test "wherever the yarn stops, a finger on a phone draws on from there, and does
   (level, places, from, to) = yarn_ends[each(0..6)]
   tab = phone_after(level, places)
   top = tab.bounding_box(board).y
-  finger_drag(tab, [turned(from), turned(to)])
+  finger_drag(tab, [position(from), position(to)])
   expect heading(tab) == "At the {to.label}" and tab.bounding_box(board).y == top
 }
 
 test "anywhere else on a rejected board, a finger scrolls down to the reason" {
   set_time_limit(120s)
   tab = phone_after("puppy", ["teddy", "paint", "mud", "cat", "basket"])
-  finger_drag(tab, [turned(:ball), turned(:slippers)])
+  finger_drag(tab, [position(:ball), position(:slippers)])
   expect tab.bounding_box(board).y < 0.0 and heading(tab) == "That track came later"
 }
 
 test "a finger can put a tracing back, but going back along the yarn makes no offer" {
   set_time_limit(120s)
-  tab = touch_screen_at("/")
+  tab = open_touch_screen("/")
   store_tracing(tab, puppy_1, [:teddy, :paint, :mud, :cat, :basket])
   tab.tap("Start over")
   tab.tap("Put it back")
@@ -297,11 +239,6 @@ test "picking up the yarn after a rejection can be put back, at no further cost"
     `"places":["teddy","paint","mud","cat","basket"],"slips":1,`
   )
   expect prize(tab) == "2 bones to earn"
-}
-
-fn track_between(case: Case, one: Spot, other: Spot) -> Int {
-  case.mystery.evidence.stretches.find_where(it => it.joins(one, other))
-    else panic("no track joins them")
 }
 
 fn along_track(case: Case, one: Spot, other: Spot, share: F64) -> Point {
@@ -344,7 +281,7 @@ test "with the pencil, taps on a scuffed track draw, reverse and erase its arrow
 
 test "with the pencil, tracks with toes, spots, drags and pinches change nothing" {
   set_time_limit(120s)
-  (tab, case) = (touch_screen_at("/?level=menace&case=1"), cases.generate(:menace, 1))
+  (tab, case) = (open_touch_screen("/?level=menace&case=1"), cases.generate(:menace, 1))
   tab.press("a")
   (scuff, bare_floor) = (along_track(case, :gnome, :paint, 0.5), Point(700.0, 60.0))
   gestures: List<List<Point>> = [
@@ -398,32 +335,6 @@ test "switching the pencil on in the middle of a stroke ends the stroke" {
   expect traced(tab) == 0 and tab.count(css(".lead")) == 0 and arrows_in(tab) == ""
 }
 
-// The point of the floor plan that's at a point of a window of 1280 by 800, with a mouse.
-fn at_pixel(x: F64, y: F64) -> Point { Point(x - 16.0, y - 77.5) * (floor_plan.width / 904.0) }
-
-// A mouse at 1280 by 800, or a finger on an upright phone.
-type Hand = mouse | finger
-
-fn open_for(hand: Hand, address: Str) -> BrowserTab {
-  if hand == :mouse { return open_tab(address) }
-  tab = touch_screen_at(address)
-  tab.resize(390, 800)
-  tab
-}
-
-// Presses the first of these points of the floor plan, and lets go at the last.
-fn draw(tab: BrowserTab, hand: Hand, points: [Point]) {
-  if hand == :finger {
-    tab.scroll_by(css("body"), 0.0, -2000.0)
-    return finger_drag(tab, points.map(it => Point(floor_plan.height - it.y, it.x)))
-  }
-
-  point_at(tab, points[0])
-  tab.pointer_down()
-  for point in points[1..] { point_at(tab, point) }
-  tab.pointer_up()
-}
-
 test "a double click or tap on a track takes one step, and costs no bone" {
   set_time_limit(120s)
   hand = each(Hand.all)
@@ -446,7 +357,7 @@ test "a later click in the same place counts, and so does a drag straight after 
 
   tab.click("Start over")
   tap(tab, position(:teddy))
-  draw(tab, :mouse, [position(:teddy), position(:paint)])
+  mouse_drag(tab, [position(:teddy), position(:paint)])
   expect heading(tab) == "At the paint" and traced(tab) == 2
 }
 
@@ -550,10 +461,8 @@ test "a drag that's let go at a crossing stays with its turning, on top or benea
 
 // The point of the floor plan that's at these shares of the way across and down the flag's box.
 fn on_the_flag(tab: BrowserTab, across: F64, down: F64) -> Point {
-  (box, whole) = (tab.bounding_box(css(".flag rect")), tab.bounding_box(board))
-  at = Point(box.x + box.width * across - whole.x, box.y + box.height * down - whole.y)
-    * (floor_plan.width / max(whole.width, whole.height))
-  if whole.width > whole.height { at } else { Point(at.y, floor_plan.height - at.x) }
+  box = tab.bounding_box(css(".flag rect"))
+  on_the_plan(tab, Point(box.x + box.width * across, box.y + box.height * down))
 }
 
 test "a tap on \"This way\" takes the hinted turning" {
@@ -622,7 +531,7 @@ test "a tap that slips along \"This way\" still takes the hinted turning, and so
   choose(tab, ["flour", "cake", "food bowl", "slippers"])
   tab.click("Hint")
   (down, up) = (on_the_flag(tab, 0.35, 0.5), on_the_flag(tab, 0.55, 0.5))
-  shaky_tap(tab, down, up)
+  mouse_drag(tab, [down, up])
   tap(tab, up)
   expect heading(tab) == "At the teddy" and traced(tab) == 5
 }

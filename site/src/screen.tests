@@ -1,20 +1,21 @@
-import test_tabs { BrowserTab, css, open_blank_tab, open_tab, role, wait }
+import test_tabs { BrowserTab, css, open_tab, role, wait }
 import ./casebook { CaseId }
 import ./cases
 import ./floor_plan { position }
-import ./geometry { Bounds }
+import ./geometry { Bounds, Point }
 import ./lanes
 import ./playing { heading, store_tracing, traced }
+import ./pointing {
+  board, in_view_box, on_the_plan, open_touch_screen, press_and_drag, scroll_to_top, slide_to,
+  tap_along, touch,
+}
 import ./spots { Spot }
 
 with test_tabs
 
 test "on a phone the board is turned, and a finger traces what's under it" {
   set_time_limit(120s)
-  tab = open_blank_tab()
-  tab.add_touch_screen()
-  tab.resize(390, 844)
-  tab.visit("/")
+  tab = open_touch_screen("/", size: (390, 844))
   expect tab.attribute(css(".board"), "viewBox") == "0 0 720 1080"
   tab.tap(css(".board .spot.teddy"))
   tab.tap(css(".board .spot.paint"))
@@ -38,14 +39,6 @@ test "the page fits any screen" {
 
 const screens: List<(Int, Int)> = [(390, 800), (320, 568), (667, 375), (820, 1180), (1280, 600)]
 
-fn touch_screen_of(size: (Int, Int), address: Str) -> BrowserTab {
-  tab = open_blank_tab()
-  tab.add_touch_screen()
-  tab.resize(size.0, size.1)
-  tab.visit(address)
-  tab
-}
-
 // The tools are all that can lie over anything else.
 fn is_in_view(tab: BrowserTab, target: Str, size: (Int, Int)) -> Bool {
   box = tab.bounding_box(target)
@@ -60,27 +53,8 @@ fn is_in_view(tab: BrowserTab, target: Str, size: (Int, Int)) -> Bool {
 test "on any screen, the page says what costs bones before the first move" {
   set_time_limit(120s)
   size = screens[each(0..5)]
-  tab = touch_screen_of(size, "/?level=menace&case=1")
+  tab = open_touch_screen("/?level=menace&case=1", size: size)
   expect is_in_view(tab, css("p", text: "Hints and rejected routes cost bones."), size)
-}
-
-const board = css(".board")
-
-fn place_of(tab: BrowserTab, spot: Spot) -> Point {
-  at = position(spot)
-  if tab.attribute(board, "viewBox") == "0 0 720 1080" { Point(height - at.y, at.x) } else { at }
-}
-
-fn touch(tab: BrowserTab, spot: Spot, finger: Int = 1) {
-  at = place_of(tab, spot)
-  tab.finger_down(board, at.x, at.y, finger: finger)
-}
-
-fn tap_along(tab: BrowserTab, places: [Spot]) {
-  for spot in places {
-    touch(tab, spot)
-    tab.finger_up()
-  }
 }
 
 fn shows_the_rejection(tab: BrowserTab, size: (Int, Int)) -> Bool {
@@ -91,7 +65,7 @@ fn shows_the_rejection(tab: BrowserTab, size: (Int, Int)) -> Bool {
 
 test "a phone shows the reason for a rejection, and the way to try again" {
   set_time_limit(120s)
-  tab = touch_screen_of((390, 800), "/?level=menace&case=1")
+  tab = open_touch_screen("/?level=menace&case=1", size: (390, 800))
   tap_along(tab, [:flour, :paint, :ball, :tulips, :mud, :slippers, :cake, :bowl, :slippers])
   tap_along(tab, [:laundry, :teddy, :paint, :gnome, :ball, :mud, :cat, :flour, :basket])
   wait(1s)
@@ -110,12 +84,10 @@ const long_way: List<Spot> = [
 ]
 
 fn a_step_from_rejection(size: (Int, Int)) -> BrowserTab {
-  tab = touch_screen_of(size, "/?level=scamp&case=68")
+  tab = open_touch_screen("/?level=scamp&case=68", size: size)
   store_tracing(tab, CaseId { level: :scamp, number: 68 }, long_way)
   tab
 }
-
-fn scroll_to_top(tab: BrowserTab) { tab.scroll_by(css("body"), 0.0, -2000.0) }
 
 test "on any screen, a rejection comes into view however it's reached" {
   set_time_limit(120s)
@@ -148,19 +120,18 @@ type Ending = lifted | interrupted | pinched | tapped_again
 test "nothing moves until the last finger has left" {
   set_time_limit(120s)
   tab = a_step_from_rejection((390, 800))
-  (top, basket) = (tab.bounding_box(board).y, place_of(tab, :basket))
+  top = tab.bounding_box(board).y
 
   // It lands on the ring round the last spot, which is gone by the time that it's lifted.
-  ring = place_of(tab, :bowl)
-  tab.finger_down(board, ring.x, ring.y)
-  tab.finger_move(board, basket.x, basket.y)
+  touch(tab, position(:bowl))
+  slide_to(tab, position(:basket))
   expect stays_put(tab, top) and heading(tab) == "That track came later"
   match Ending.all[each(0..4)] {
     :lifted => tab.finger_up()
     :interrupted => tab.cancel_touch()
     :pinched => {
-      touch(tab, :cat, finger: 2)
-      tab.finger_move(board, basket.x, basket.y + 100.0, finger: 2)
+      touch(tab, position(:cat), finger: 2)
+      slide_to(tab, position(:basket) + Point(100.0, 0.0), finger: 2)
       tab.finger_up()
       expect stays_put(tab, top)
       tab.finger_up(finger: 2)
@@ -169,7 +140,7 @@ test "nothing moves until the last finger has left" {
       tab.finger_up()
       wait(150ms)
       expect tab.bounding_box(board).y == top
-      touch(tab, :basket)
+      touch(tab, position(:basket))
       expect stays_put(tab, top)
       tab.finger_up()
     }
@@ -182,10 +153,8 @@ test "nothing moves until the last finger has left" {
 test "nothing moves under a mouse that's still dragging" {
   set_time_limit(120s)
   tab = a_step_from_rejection((390, 800))
-  (top, from, to) = (tab.bounding_box(board).y, place_of(tab, :bowl), place_of(tab, :basket))
-  tab.point_at(board, from.x, from.y)
-  tab.pointer_down()
-  tab.point_at(board, to.x, to.y)
+  top = tab.bounding_box(board).y
+  press_and_drag(tab, [:bowl, :basket])
   expect stays_put(tab, top) and heading(tab) == "That track came later"
   tab.pointer_up()
   wait(1s)
@@ -215,21 +184,21 @@ test "the board stays put under a finger that picks up the yarn" {
   tab = a_step_from_rejection(screens[each(0..5)])
   tap_along(tab, [:basket])
   wait(1s)
-  touch(tab, :paint)
-  (top, next) = (tab.bounding_box(board).y, place_of(tab, :paint) + Point(0.0, 20.0))
+  touch(tab, position(:paint))
+  (top, next) = (tab.bounding_box(board).y, in_view_box(tab, position(:paint)) + Point(0.0, 20.0))
   tab.finger_move(board, next.x, next.y)
   expect stays_put(tab, top) and heading(tab) == "At the paint"
 }
 
 test "on a small phone's side, the bones don't cover the button for the next case" {
   set_time_limit(120s)
-  tab = touch_screen_of((667, 375), "/")
+  tab = open_touch_screen("/", size: (667, 375))
   expect not tab.bounding_box(css(".total")).overlaps(tab.bounding_box("Following case"))
 }
 
 test "at any width, nothing in the header lies on anything else" {
   set_time_limit(120s)
-  tab = touch_screen_of((320, 375), "/?level=puppy&case=999999")
+  tab = open_touch_screen("/?level=puppy&case=999999", size: (320, 375))
   for down in [375, 900] {
     for across in 320..=760 by 20 {
       tab.resize(across, down)
@@ -239,21 +208,10 @@ test "at any width, nothing in the header lies on anything else" {
   }
 }
 
-// The point of the floor plan that's at a point of the window.
-fn on_the_plan(tab: BrowserTab, point: Point) -> Point {
-  box = tab.bounding_box(board)
-  (across, down) = ((point.x - box.x) / box.width, (point.y - box.y) / box.height)
-  if box.width < box.height {
-    Point(down * width, (1.0 - across) * height)
-  } else {
-    Point(across * width, down * height)
-  }
-}
-
 // Every track of every case runs along one of these lanes, and its edge is 14.5 from their middle.
 test "\"Start here\" covers no track, wherever one could run" {
   set_time_limit(120s)
-  tab = touch_screen_of(each((390, 800), (844, 390), (1280, 800)), "/?level=menace&case=1")
+  tab = open_touch_screen("/?level=menace&case=1", size: each((390, 800), (844, 390), (1280, 800)))
   expect tab.texts(css(".flag")) == ["Start here"]
   box = tab.bounding_box(css(".flag"))
   corners = [Point(box.x, box.y), Point(box.x + box.width, box.y + box.height)]
@@ -271,7 +229,7 @@ test "\"Start here\" covers no track, wherever one could run" {
 
 test "on a phone's side, the whole board is in view at once" {
   set_time_limit(120s)
-  tab = touch_screen_of((844, 390), "/?level=menace&case={each(1, 999_999)}")
+  tab = open_touch_screen("/?level=menace&case={each(1, 999_999)}", size: (844, 390))
   expect tab.bounding_box(board).height > 320.0
   for size in [(844, 390), (844, 320), (667, 375), (740, 360), (932, 430)] {
     tab.resize(size.0, size.1)
@@ -283,7 +241,7 @@ test "on a phone's side, the whole board is in view at once" {
 test "the header has room for five levels, with the whole board under it" {
   set_time_limit(120s)
   (size, number) = each(((390, 664), 999_999), ((360, 640), 10), ((375, 667), 1000))
-  tab = touch_screen_of(size, "/?level=puppy&case={number}")
+  tab = open_touch_screen("/?level=puppy&case={number}", size: size)
   expect is_in_view(tab, board, size)
   for level in ["puppy", "scamp", "rascal", "menace", "outlaw"] {
     expect is_in_view(tab, level, size) and not tab.overflows_horizontally(level)
@@ -293,7 +251,7 @@ test "the header has room for five levels, with the whole board under it" {
 test "a phone shows an Outlaw's header, its whole board and the pencil, all at once" {
   set_time_limit(120s)
   size = each((390, 800), (844, 390))
-  tab = touch_screen_of(size, "/?level=outlaw&case=1")
+  tab = open_touch_screen("/?level=outlaw&case=1", size: size)
   parts = ["puppy", "scamp", "rascal", "menace", "outlaw"].list()
     + [css(".case-number"), css(".total"), board, css(".pencil label")]
   for at, part in parts {
@@ -309,7 +267,7 @@ test "a phone shows an Outlaw's header, its whole board and the pencil, all at o
 test "on a phone, each of a hint's reasons can be read whole, with no scrolling sideways" {
   set_time_limit(120s)
   size = each((390, 800), (844, 390), (320, 568))
-  tab = touch_screen_of(size, "/?level=outlaw&case=1")
+  tab = open_touch_screen("/?level=outlaw&case=1", size: size)
   tap_along(tab, [:teddy, :cat, :mud])
   tab.tap("Hint")
   expect tab.count(css(".reason")) == 4 and not tab.overflows_horizontally(css("html"))
@@ -360,7 +318,7 @@ const small_screens: List<(Int, Int)> = [
 test "on a small screen the whole board opens in view, and a finger can reach the notebook" {
   set_time_limit(120s)
   size = each(small_screens)
-  tab = touch_screen_of(size, "/")
+  tab = open_touch_screen("/", size: size)
   for address in ["/?level=menace&case=1", "/?level=puppy&case=1"] {
     tab.visit(address)
     expect is_in_view(tab, board, size) and not tab.overflows_horizontally(css("html"))
@@ -368,11 +326,8 @@ test "on a small screen the whole board opens in view, and a finger can reach th
     expect swipes_to(tab, board, size) and heading(tab) == "Start on the doormat"
   }
 
-  touch(tab, :doormat)
-  for step in cases.generate(:puppy, 1).mystery.real_walk {
-    at = place_of(tab, step.to)
-    tab.finger_move(board, at.x, at.y)
-  }
+  touch(tab, position(:doormat))
+  for step in cases.generate(:puppy, 1).mystery.real_walk { slide_to(tab, position(step.to)) }
 
   tab.finger_up()
   expect tab.is_visible("11 of 11 stretches traced")
@@ -384,7 +339,7 @@ const lengths: List<Int> = [320, 360, 468, 500, 501, 550, 639, 640, 641, 700, 70
 test "on any touch screen, held either way, the whole board is in view and as large as fits" {
   set_time_limit(120s)
   across = each(lengths)
-  tab = touch_screen_of((across, 800), "/?level=puppy&case=999999")
+  tab = open_touch_screen("/?level=puppy&case=999999", size: (across, 800))
   for down in lengths {
     if max(across, down) < 550 { continue }
     tab.resize(across, down)
@@ -401,7 +356,7 @@ test "on any touch screen, held either way, the whole board is in view and as la
 // On the first three there's hardly a pixel to spare under the board.
 test "where the board has room to fill the screen's width, it gives none of that up" {
   set_time_limit(120s)
-  tab = touch_screen_of((390, 800), "/")
+  tab = open_touch_screen("/", size: (390, 800))
   boards: List<(Int, Int, F64)> = [
     (390, 663, 374.0), (640, 481, 624.0), (1192, 630, 816.0), (744, 1040, 728.0),
     (1024, 690, 648.0),
@@ -415,12 +370,12 @@ test "where the board has room to fill the screen's width, it gives none of that
 // The board fills this screen, with only the header and a thin margin round it.
 test "a swipe from any part of the board that draws nothing scrolls the page, and traces nothing" {
   set_time_limit(120s)
-  tab = touch_screen_of((390, 664), "/?level=menace&case=1")
+  tab = open_touch_screen("/?level=menace&case=1", size: (390, 664))
   has_pencil = each(false, true)
   if has_pencil { tab.press("a") }
   for spot in Spot.all {
     if spot is :doormat | :flour and not has_pencil { continue }
-    (box, at) = (tab.bounding_box(board), place_of(tab, spot))
+    (box, at) = (tab.bounding_box(board), in_view_box(tab, position(spot)))
     from = Point(box.x, box.y) + at * (box.width / height)
     swipe(tab, from, -90.0)
     expect (tab.bounding_box(board).y - (box.y - 90.0)).abs() <= 1.0
@@ -455,7 +410,7 @@ fn expect_to_back_out(tab: BrowserTab, steps: Int) {
 
 test "on a tablet, each tap where Undo was takes back one step" {
   set_time_limit(120s)
-  tab = touch_screen_of((1024, 690), "/")
+  tab = open_touch_screen("/", size: (1024, 690))
   tap_along(tab, [:teddy, :paint, :mud, :tulips])
   expect_to_back_out(tab, 4)
 }
@@ -463,7 +418,7 @@ test "on a tablet, each tap where Undo was takes back one step" {
 test "ten taps at one point take back ten steps, whether or not a hint is showing" {
   set_time_limit(120s)
   size = each((844, 390), (390, 800), (1280, 800))
-  tab = touch_screen_of(size, "/?level=outlaw&case=1")
+  tab = open_touch_screen("/?level=outlaw&case=1", size: size)
   tap_along(tab, [:teddy, :cat, :mud, :slippers, :bowl, :cake, :slippers, :teddy, :mud, :flour])
   if each(false, true) { tab.press("h") }
   expect swipes_to(tab, "Undo", size)
@@ -475,7 +430,7 @@ test "ten taps at one point take back ten steps, whether or not a hint is showin
 test "on any screen, however it's scrolled, pressing Undo leaves it where it is" {
   set_time_limit(120s)
   size = each(small_screens + [(390, 800), (820, 1180), (844, 390), (1024, 690), (1280, 800)])
-  tab = touch_screen_of(size, "/?level=menace&case=1")
+  tab = open_touch_screen("/?level=menace&case=1", size: size)
   store_tracing(tab, CaseId { level: :menace }, [:flour, :paint, :ball, :mud])
   is_by_key = each(false, true)
   tab.press("h")

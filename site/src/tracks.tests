@@ -8,6 +8,7 @@ import ./gait { footfalls }
 import ./levels { Level }
 import ./photo { Color, Photo, Screenshots }
 import ./playing { choose, store_tracing }
+import ./pointing { in_view_box, is_turned }
 import ./reading { has_edge, has_gap, ink_of, read_print }
 import ./spots { Spot }
 
@@ -23,6 +24,13 @@ fn open_case(level: Level, number: Int) -> BrowserTab {
   tab.resize(1500, 950, pixel_ratio: 2.0)
   tab.visit("/?level={level.name}&case={number}")
   tab
+}
+
+// The board in the floor plan's units, even if it's turned.
+fn photo_of_plan(tab: BrowserTab, name: Str, pixel_ratio: F64) -> Photo {
+  origin = in_view_box(tab, Point {})
+  ahead = in_view_box(tab, Point(1.0, 0.0)) - origin
+  Photo.of(tab, name, pixel_ratio).inside(tab, ".board").from(origin, ahead)
 }
 
 // Whether nothing stands within `room` of a point: no spot or its name.
@@ -160,8 +168,8 @@ test "the clues are the same on a phone, where the board is turned" {
   tab.resize(390, 844, pixel_ratio: 4.0)
   tab.click("To the teddy")
   tab.click("To the paint")
-  window = Photo.of(tab, "phone", 4.0)
-  board = window.inside(tab, ".board").from(Point(720.0, 0.0), Point(0.0, 1.0))
+  expect is_turned(tab)
+  board = photo_of_plan(tab, "phone", 4.0)
   for index in 2..11 { expect_prints(tab, board, case, index) }
   for crossing in case.crossings { expect_crossing(board, case, crossing) }
 }
@@ -237,8 +245,8 @@ test "every arrow is plain to see, beside the yarn and on a phone, and the clues
   scuffs = case.mystery.evidence.stretches.filter(it => it.is_scuffed)
   store_tracing(tab, CaseId { level: :outlaw, number }, places, arrows: scuffs)
   if is_phone { tab.resize(390, 844, pixel_ratio: 4.0) }
-  view = Photo.of(tab, "arrows-{number}", if is_phone { 4.0 } else { 2.0 }).inside(tab, ".board")
-  board = if is_phone { view.from(Point(720.0, 0.0), Point(0.0, 1.0)) } else { view }
+  expect is_turned(tab) == is_phone
+  board = photo_of_plan(tab, "arrows-{number}", if is_phone { 4.0 } else { 2.0 })
 
   expect tab.count(css(".arrow")) == 20
   for index in 0..20 {
