@@ -1,18 +1,8 @@
-import ./mystery { Walk }
-import ./samples
+import ./samples { bath_first, cake_first, mystery_by, second_on_first }
 
 // The dog loops from the cat by the cake, and then by the bath, treading on the first loop.
-fn two_loops() -> Attempt {
-  var walk = Walk()
-  for spot in samples.cake_first {
-    walk.go(spot, crossed: if spot == :teddy { [2] } else { List<Int>() })
-  }
-
-  Attempt(Mystery.of(walk) else panic("the clues leave the verdict in doubt"))
-}
-
 fn traced(places: [Spot]) -> Attempt {
-  var attempt = two_loops()
+  var attempt = Attempt(mystery_by(cake_first, [second_on_first]))
   for spot in places { expect attempt.go(spot) }
   attempt
 }
@@ -25,16 +15,16 @@ test "a tracing can't jump, or use a stretch again" {
 }
 
 test "a tracing is judged only when it reaches the basket" {
-  expect traced(samples.bath_first[..7]).outcome() == :unfinished
-  expect traced(samples.bath_first).outcome() == :rejected(Objection { at: 2, clue: :overlap(2) })
-  expect traced(samples.cake_first).outcome() == :solved(:cake_first)
+  expect traced(bath_first[..7]).outcome() == :unfinished
+  expect traced(bath_first).outcome() == :rejected(Objection { at: 2, clue: :overlap(2) })
+  expect traced(cake_first).outcome() == :solved(:cake_first)
 }
 
 test "a hint names the wrong turning, even before any clue speaks against it" {
   expect traced([:cat]).hint() is some(:onward(step, _))
     and step == Step { stretch: 1, from: :cat, to: :cake }
   expect traced([:cat, :bath]).hint() == :astray(1, :dead_end)
-  expect traced(samples.cake_first).hint() is none
+  expect traced(cake_first).hint() is none
 }
 
 test "a hint gives a reason against each wrong turning" {
@@ -48,7 +38,7 @@ test "a hint gives a reason against each wrong turning" {
 }
 
 test "nobody gets stuck short of the basket, and hints finish any tracing" (turnings: List<u8>) {
-  var attempt = two_loops()
+  var attempt = traced([])
   for turning in turnings {
     if attempt.here() == :basket { break }
     steps = attempt.open_steps()

@@ -1,7 +1,7 @@
-import ./attempt { Attempt }
 import ./cases { Case }
 import ./levels { Level }
 import ./rebuttal { rebut }
+import ./samples { tracings_along }
 import ./words { track_name, why_not }
 
 // A plain model of the five reasons, which shares no code with the judge. It looks back along the
@@ -30,22 +30,12 @@ fn model_reason(case: Case, before: [Step], step: Step) -> Text {
   if step.to == :basket { "It isn't nap time yet." } else { "No clue yet, but it's a dead end." }
 }
 
-// Every tracing that's unfinished and on the way to a solution.
-fn right_tracings(case: Case) -> List<Attempt> {
-  case.mystery.solutions.flat_map(
-    solution => List.filled_by(
-      solution.size,
-      count => Attempt.through(case.mystery, solution[..count].map(step => step.to)),
-    )
-  )
-}
-
 // Menace 6 and 7 and Rascal 11 have two solutions each.
 test "at every turning of real cases, a hint says what a plain model says" {
   set_time_limit(120s)
   case = cases.generate(Level.all[each(0..5)], each(1, 6, 7, 11))
   (evidence, solutions) = (case.mystery.evidence, case.mystery.solutions)
-  for attempt in right_tracings(case) {
+  for attempt in solutions.flat_map(it => tracings_along(case.mystery, it)) {
     at = attempt.route.size
     right = solutions.filter(it => it[..at] == attempt.route).map(it => it[at])
     wrong = attempt.open_steps().filter(step => not right.has(step))
@@ -72,7 +62,7 @@ test "a turning that lies on several untraced tracks names the one that a reject
   case = cases.generate(:menace, 5)
   evidence = case.mystery.evidence
   var with_several = 0
-  for attempt in right_tracings(case) {
+  for attempt in case.mystery.solutions.flat_map(it => tracings_along(case.mystery, it)) {
     :onward(_, crossed_out) = attempt.hint() else panic("the tracing is right so far")
     for turning in crossed_out {
       :contradicts(:overlap(under)) = turning.reason else continue

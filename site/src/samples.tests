@@ -1,5 +1,8 @@
-// Small cases that were worked out by hand, for the tests of several files.
+// Small cases that were worked out by hand, and routes through cases, for the tests of several
+// files.
+import ./attempt { Attempt }
 import ./clues { Evidence, Overlap, Step, Stretch }
+import ./mystery { Mystery, Walk }
 import ./spots { Spot }
 
 // Two loops start from the cat: one by the cake, and one by the bath. All of the prints are clean,
@@ -16,6 +19,9 @@ pub fn two_loops(overlaps: [Overlap]) -> Evidence {
 
 pub const cake_first: List<Spot> = [:cat, :cake, :bowl, :cat, :bath, :teddy, :cat, :basket]
 pub const bath_first: List<Spot> = [:cat, :bath, :teddy, :cat, :cake, :bowl, :cat, :basket]
+
+// With this, whichever loop is walked second treads on the first.
+pub const second_on_first = Overlap { top: 5, under: 2 }
 
 // The same two loops, but the dog came by the mud, and only the cake's loop is muddy.
 pub fn muddy_loops() -> Evidence {
@@ -37,4 +43,24 @@ pub fn route_by(evidence: Evidence, places: [Spot]) -> List<Step> {
   }
 
   route
+}
+
+// The dog's own walk from the doormat through each of these places, which leaves these overlaps.
+pub fn walk_by(places: [Spot], overlaps: [Overlap]) -> Walk {
+  var walk = Walk()
+  for index, spot in places {
+    walk.go(spot, crossed: overlaps.filter(it => it.top == index).map(it => it.under))
+  }
+
+  walk
+}
+
+pub fn mystery_by(places: [Spot], overlaps: [Overlap]) -> Mystery {
+  Mystery.of(walk_by(places, overlaps)) else panic("the clues leave the verdict in doubt")
+}
+
+// The tracing before each step of a route.
+pub fn tracings_along(mystery: Mystery, route: [Step]) -> List<Attempt> {
+  places = route.map(step => step.to)
+  List.filled_by(places.size, count => Attempt.through(mystery, places[..count]))
 }

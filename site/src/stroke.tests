@@ -1,11 +1,6 @@
 import ./cases
 import ./levels { Level }
-
-// The tracing at each step of the real walk.
-fn tracings_of(case: Case) -> List<Attempt> {
-  places = case.mystery.real_walk.map(step => step.to)
-  List.filled_by(places.size, count => Attempt.through(case.mystery, places[..count]))
-}
+import ./samples { tracings_along }
 
 // Points all along a turning between its two spots, at some distance to one side of its middle.
 fn line_along(case: Case, step: Step, side: F64) -> List<Point> {
@@ -23,7 +18,7 @@ fn step_of(aim: Aim) -> Step? {
 test "a tap on any part of a turning that no other turning hides takes that one" {
   set_time_limit(5m)
   case = cases.generate(each(Level.puppy, Level.scamp, Level.menace), each(1..=12))
-  for attempt in tracings_of(case) {
+  for attempt in tracings_along(case.mystery, case.mystery.real_walk) {
     turnings = attempt.open_steps()
     for step in turnings {
       later = turnings.filter(it => it.stretch > step.stretch).map(it => case.curves[it.stretch])
@@ -41,7 +36,7 @@ test "a tap on any part of a turning that no other turning hides takes that one"
 test "a drag along any turning stays with it all the way" {
   set_time_limit(5m)
   case = cases.generate(each(Level.puppy, Level.scamp, Level.menace), each(1..=12))
-  for attempt in tracings_of(case) {
+  for attempt in tracings_along(case.mystery, case.mystery.real_walk) {
     for step in attempt.open_steps() {
       for side in [-16.0, -8.0, 0.0, 8.0, 16.0] {
         var followed: Step? = none
@@ -58,7 +53,7 @@ test "a drag along any turning stays with it all the way" {
 test "a tap on or beside a flag takes no turning but the hinted one, or one that shows close by" {
   set_time_limit(5m)
   (case, is_turned) = (cases.generate(:menace, each(1..=4)), each(false, true))
-  for count, attempt in tracings_of(case) {
+  for count, attempt in tracings_along(case.mystery, case.mystery.real_walk) {
     hinted = case.mystery.real_walk[count].to
     flag = Flag { sign: :this_way, spot: hinted, is_turned }
     for across in -60..=60 by 6 {
