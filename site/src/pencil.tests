@@ -1,9 +1,15 @@
 import json
 import test_tabs { BrowserTab, css, open_blank_tab, open_tab, role }
 import ./casebook { CaseId, Casebook, Notes }
-import ./cases { Number }
-import ./playing { choose, heading, prize, traced }
+import ./cases { Case, Number }
 import ./drawing
+import ./floor_plan { position }
+import ./geometry { Point }
+import ./playing { choose, heading, prize, traced }
+import ./pointing {
+  board, finger_drag, open_touch_screen, pinch, point_at, press_and_drag, tap, track_between,
+}
+import ./spots { Spot }
 
 with test_tabs
 
@@ -20,6 +26,8 @@ fn is_off(tab: BrowserTab) -> Bool {
 // slippers.
 fn row(nth: Int) -> Text { css(".guesses li:nth-child({nth}) button") }
 fn guesses(tab: BrowserTab) -> List<Text> { tab.texts(css(".guesses .drawn")) }
+
+// In the notebook.
 
 test "the pencil lists the scuffed tracks alphabetically, and works by keyboard alone" {
   set_time_limit(120s)
@@ -202,4 +210,109 @@ test "a wrong arrow costs nothing, is hidden once the case is closed, and outlas
   expect arrows_shown(tab) == ["slippers to mud"]
   choose(tab, ["flour", "basket"])
   expect heading(tab) == "It isn't nap time yet" and arrows_shown(tab) == ["slippers to mud"]
+}
+
+// On the board.
+
+fn along_track(case: Case, one: Spot, other: Spot, share: F64) -> Point {
+  curve = case.curves[track_between(case, one, other)]
+  curve.pose_at(curve.length * share).point
+}
+
+fn crossing_of(case: Case, top: (Spot, Spot), under: (Spot, Spot)) -> Point {
+  (upper, lower) = (track_between(case, top.0, top.1), track_between(case, under.0, under.1))
+  case.crossings.first_where(it => it.top == upper and it.under == lower)?.point
+    else panic("the first doesn't lie on the second")
+}
+
+// What the notebook says of each arrow that's on the board.
+fn arrows_in(tab: BrowserTab) -> Text {
+  said = tab.texts(css(".guesses button:has(.drawn) > *"))
+  expect tab.count(css(".board .arrow")) * 2 == said.size
+  said.join(" ")
+}
+
+test "with the pencil, taps on a scuffed track draw, reverse and erase its arrow, traced or not" {
+  set_time_limit(120s)
+  (tab, case) = (open_tab(menace), cases.generate(:menace, 1))
+  places: List<Text> = ["flour", "paint", "ball", "tulips", "mud", "slippers"]
+  steps = each(0, 5, 6)
+  choose(tab, places[..steps])
+  tab.press("a")
+  for said in ["mud and slippers toward the mud", "mud and slippers toward the slippers", ""] {
+    tap(tab, along_track(case, :mud, :slippers, 0.8))
+    expect arrows_in(tab) == said
+  }
+
+  tap(tab, along_track(case, :gnome, :paint, 0.5))
+  expect arrows_in(tab) == "gnome and paint toward the gnome" and traced(tab) == steps
+  tab.press("a")
+  tap(tab, along_track(case, :gnome, :paint, 0.5))
+  tab.press("a")
+  expect arrows_in(tab) == "gnome and paint toward the gnome"
+}
+
+test "with the pencil, tracks with toes, spots, drags and pinches change nothing" {
+  set_time_limit(120s)
+  (tab, case) = (open_touch_screen(menace), cases.generate(:menace, 1))
+  tab.press("a")
+  (scuff, bare_floor) = (along_track(case, :gnome, :paint, 0.5), Point(700.0, 60.0))
+  gestures: List<List<Point>> = [
+    [along_track(case, :doormat, :flour, 0.8)],
+    [position(:flour)],
+    [position(:gnome)],
+    [bare_floor],
+    [position(:doormat), position(:flour)],
+    [scuff, along_track(case, :gnome, :paint, 0.7), scuff],
+  ]
+  for points in gestures { finger_drag(tab, points) }
+  pinch(tab, scuff, bare_floor)
+  pinch(tab, bare_floor, scuff)
+  expect tab.stored(:local, "casebook") is none and traced(tab) == 0
+
+  // A finger's tap still draws, though it shakes and lands just beside the track.
+  finger_drag(tab, [scuff + Point(0.0, 22.0), scuff + Point(5.0, 30.0)])
+  expect arrows_in(tab) == "gnome and paint toward the gnome"
+}
+
+test "at a crossing, the pencil marks only the track on top" {
+  set_time_limit(120s)
+  (tab, case) = (open_tab(menace), cases.generate(:menace, 1))
+  tab.press("a")
+  tap(tab, crossing_of(case, (:mud, :slippers), (:flour, :paint)))
+  expect arrows_in(tab) == "mud and slippers toward the mud"
+
+  // The second point is on the middle of the track beneath, and off the middle of the one on top.
+  beneath = case.curves[track_between(case, :mud, :slippers)]
+  crossing = crossing_of(case, (:cat, :teddy), (:mud, :slippers))
+  for point in [crossing, beneath.pose_at(beneath.distance_along(crossing) + 11.0).point] {
+    tap(tab, point)
+    expect arrows_in(tab) == "mud and slippers toward the mud"
+  }
+
+  tab.visit("/?level=menace&case=7")
+  tab.press("a")
+  tap(tab, crossing_of(cases.generate(:menace, 7), (:cat, :slippers), (:flour, :teddy)))
+  expect arrows_in(tab) == "cat and slippers toward the cat"
+}
+
+test "switching the pencil on in the middle of a stroke ends the stroke" {
+  set_time_limit(120s)
+  (tab, case) = (open_tab(menace), cases.generate(:menace, 1))
+  press_and_drag(tab, [:doormat])
+  point_at(tab, along_track(case, :doormat, :flour, 0.8))
+  expect tab.count(css(".lead")) == 1
+  tab.press("a")
+  if each(true, false) { point_at(tab, position(:flour)) }
+  tab.pointer_up()
+  expect traced(tab) == 0 and tab.count(css(".lead")) == 0 and arrows_in(tab) == ""
+}
+
+test "the pencil counts both halves of a double click" {
+  set_time_limit(120s)
+  (tab, case) = (open_tab(menace), cases.generate(:menace, 1))
+  tab.press("a")
+  point_at(tab, along_track(case, :mud, :slippers, 0.8))
+  tab.double_click(board)
+  expect arrows_in(tab) == "mud and slippers toward the slippers"
 }
