@@ -1,5 +1,7 @@
 import test_tabs { BrowserTab, becomes_true, css, open_blank_tab, open_tab, wait }
-import ./playing { choose, heading, solution, traced }
+import ./floor_plan { position }
+import ./playing { choose, heading, prize, solution, traced }
+import ./pointing { tap }
 
 with test_tabs
 
@@ -95,4 +97,16 @@ test "the cake can fall first" {
   tab.click("Skip to the verdict")
   expect heading(tab) == "The cake fell before the bath" and tab.count(css(".aside")) == 0
   expect tab.is_visible("Pepper got to the cake at 1:43, and washed off the evidence at 3:54.")
+}
+
+test "a closed case takes no Undo, hint or step, and shows no flag" {
+  set_time_limit(120s)
+  tab = solved()
+  tab.click("Skip to the verdict")
+  expect tab.is_disabled("Undo") and tab.is_disabled("Hint")
+  for move in ["backspace", "ctrl+z", "h", "1", "tap"] {
+    if move == "tap" { tap(tab, position(:cat)) } else { tab.press(move) }
+    expect tab.is_visible("Case closed") and tab.is_visible("11 of 11 stretches traced")
+    expect prize(tab) == "3 bones earned" and tab.count(css(".flag")) == 0
+  }
 }

@@ -29,6 +29,25 @@ test "a link with a level and no case opens that level's first unsolved case" {
   }
 }
 
+test "the last case has no next one, and a step makes it the latest, but a link or a hint doesn't" {
+  set_time_limit(120s)
+  last = "/?level=puppy&case=999999"
+  tab = open_tab(last)
+  expect tab.is_disabled("Following case")
+  tab.click("Hint")
+  tab.visit("/")
+  expect tab.address() == "/?level=puppy&case=1"
+
+  tab.visit(last)
+  choose(tab, ["laundry", "cake", "bath", "teddy", "paint", "gnome", "teddy", "laundry", "paint"])
+  choose(tab, ["mud", "basket"])
+  tab.click("Skip to the verdict")
+  expect heading(tab) == "The cake fell before the bath" and prize(tab) == "2 bones earned"
+  expect tab.is_disabled("Next case")
+  tab.visit("/")
+  expect tab.address() == last
+}
+
 test "each case keeps its own tracing, even after a reload" {
   tab = open_tab("/")
   choose(tab, solution[..3])

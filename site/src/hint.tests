@@ -117,6 +117,15 @@ test "the prints come before a track that has to come first" {
   ]
 }
 
+test "a reason and the pencil's list each name a track's spots in their own order" {
+  set_time_limit(120s)
+  tab = open_tab(outlaw)
+  choose(tab, ["teddy", "cat", "mud"])
+  for control in ["Hint", role(:switch, "Pencil")] { tab.click(control) }
+  expect crossed_out(tab).has("To the tulips: {too_soon}")
+  expect tab.texts(css(".guesses span")).has("ball and bone")
+}
+
 const four_reasons: List<Text> = [
   "To the bone: The prints should be fresh mud.",
   "To the flour: {dead_end}",

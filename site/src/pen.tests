@@ -5,8 +5,8 @@ import ./floor_plan { position }
 import ./geometry { Point }
 import ./playing { choose, heading, prize, puppy_1, store_tracing, traced }
 import ./pointing {
-  Hand, along, at_pixel, draw, finger_drag, open_for, open_touch_screen, point_at, press_and_drag,
-  tap, track_between,
+  Hand, along, at_pixel, board, draw, finger_drag, open_for, open_touch_screen, point_at,
+  press_and_drag, tap, track_between,
 }
 import ./spots { Spot }
 
@@ -69,6 +69,21 @@ test "the yarn in hand starts from here, even against the toes" {
   press_and_drag(tab, [:doormat, :teddy])
   point_at(tab, along(4, 0.8))
   expect (tab.attribute(css(".lead path:first-child"), "d") else "").starts_with("M548.0 530.0")
+}
+
+test "a double click on the last spot takes back one step, and a right click traces nothing" {
+  set_time_limit(120s)
+  tab = open_tab("/")
+  for spot in [Spot.teddy, :paint, :mud] { tap(tab, position(spot)) }
+  wait(1s)
+  point_at(tab, position(:paint))
+  tab.double_click(board)
+  expect heading(tab) == "At the paint" and traced(tab) == 2 and not tab.is_visible("Put it back")
+  tab.press("ctrl+z")
+  expect heading(tab) == "At the teddy" and traced(tab) == 1 and not tab.is_visible("Put it back")
+  point_at(tab, position(:paint))
+  tab.right_click(board)
+  expect heading(tab) == "At the teddy" and traced(tab) == 1
 }
 
 // Where two turnings cross.

@@ -3,6 +3,8 @@ import ./playing { choose, heading, traced }
 
 with test_tabs
 
+fn words_of(tab: BrowserTab) -> List<Text> { tab.texts(css("[role=alert] p")) }
+
 fn ringed(tab: BrowserTab) -> Point {
   x = tab.attribute(css(".board .clue"), "cx")?.to_float() else panic("nothing is ringed")
   y = tab.attribute(css(".board .clue"), "cy")?.to_float() else panic("nothing is ringed")
@@ -46,6 +48,24 @@ test "the wrong stain is shown at the spot where the prints change, before any l
   expect ringed(tab) == position(:teddy)
 }
 
+test "a wrong stain is explained by what the paws arrived with, or by the spill that they left" {
+  set_time_limit(120s)
+  tab = open_tab("/?level=puppy&case=2")
+  choose(tab, ["flour", "cake", "food bowl", "bath", "slippers", "mud", "basket"])
+  expect words_of(tab)[..2] == [
+    "The first problem is at step 4",
+    "You went from the food bowl to the bath along fading paint prints. The paws arrived with "
+      + "fading flour, so they should be faint flour.",
+  ]
+  tab.visit("/?level=menace&case=1")
+  choose(tab, ["flour", "cat", "teddy", "paint", "flour", "basket"])
+  expect words_of(tab)[..2] == [
+    "The first problem is at step 2",
+    "You went from the flour to the cat along fading mud prints. The flour coats every paw, so "
+      + "they should be fresh flour.",
+  ]
+}
+
 test "a track taken backward is shown its toes" {
   tab = open_tab("/")
   choose(tab, ["teddy", "tulips", "mud", "cat", "basket"])
@@ -75,8 +95,6 @@ test "when the step at fault was the only way on, trying again goes back to a re
   tab.click("Try again from the mud")
   expect traced(tab) == 3
 }
-
-fn words_of(tab: BrowserTab) -> List<Text> { tab.texts(css("[role=alert] p")) }
 
 const astray_at_the_mud: List<Text> = ["flour", "cat", "mud", "slippers", "bath", "teddy"]
 

@@ -1,8 +1,9 @@
-import test_tabs { css, open_tab, role }
+import test_tabs { BrowserTab, css, open_tab, role }
+import ./casebook { CaseId }
 import ./cases
 import ./floor_plan { position }
-import ./playing { heading }
-import ./pointing { board, open_touch_screen, slide_to, tap_along, touch }
+import ./playing { choose, heading, store_tracing }
+import ./pointing { board, is_turned, open_touch_screen, slide_to, tap_along, touch }
 import ./viewing { is_in_view, screens, small_screens, swipes_to }
 
 with test_tabs
@@ -95,6 +96,26 @@ test "where the board has room to fill the screen's width, it gives none of that
   }
 }
 
+test "the notebook goes under the board, and the board turns, at just these sizes" {
+  set_time_limit(120s)
+  tab = open_touch_screen("/?level=menace&case=1")
+  for (across, down, is_under) in [
+    (639, 360, true), (640, 469, true), (640, 468, false), (641, 469, false),
+  ] {
+    tab.resize(across, down)
+    (box, notebook) = (tab.bounding_box(board), tab.bounding_box(css(".notebook")))
+    expect (notebook.y > box.y + box.height) == is_under
+    expect (notebook.x > box.x + box.width) == not is_under
+  }
+
+  for (across, down, turns) in [
+    (700, 850, true), (600, 650, true), (701, 850, false), (600, 649, false),
+  ] {
+    tab.resize(across, down)
+    expect is_turned(tab) == turns
+  }
+}
+
 // The header.
 
 test "on any screen, the page says what costs bones before the first move" {
@@ -134,6 +155,38 @@ test "the header has room for five levels, with the whole board under it" {
 }
 
 // The notebook.
+
+// The classes of its parts, from the top down.
+fn notebook_order(tab: BrowserTab) -> Text {
+  parts = ["title", "progress", "tools", "pencil", "choices", "rejection", "diary"]
+  shown = parts.filter(it => tab.count(css(".notebook .{it}")) == 1)
+  shown
+    .sorted_by(it => tab.bounding_box(css(".notebook .{it}")).y.to_int_clamped(-9999, 9999))
+    .join(" ")
+}
+
+// A screen, and its notebook's order at a turning and after a rejection.
+const notebook_orders: List<((Int, Int), Text, Text)> = [
+  ((1280, 800), "title progress tools pencil choices", "title progress tools rejection"),
+  ((844, 390), "title progress tools pencil choices", "rejection title progress tools"),
+  ((390, 800), "tools pencil choices title progress", "tools rejection title progress"),
+  ((320, 568), "tools pencil choices title progress", "tools rejection title progress"),
+]
+
+test "the notebook's parts come in the order that suits the screen, with a closed case's tools last" {
+  set_time_limit(120s)
+  (size, at_a_turning, when_rejected) = each(notebook_orders)
+  tab = open_touch_screen("/?level=menace&case=1", size: size)
+  expect notebook_order(tab) == at_a_turning
+  choose(tab, ["flour", "basket"])
+  expect notebook_order(tab) == when_rejected
+
+  walk = cases.generate(:menace, 1).mystery.real_walk
+  store_tracing(tab, CaseId { level: :menace }, walk.map(step => step.to))
+  tab.scroll_by(css("html"), 0.0, tab.bounding_box(css(".diary")).y)
+  expect notebook_order(tab)
+    == if size.0 > size.1 { "title progress diary tools" } else { "diary title progress tools" }
+}
 
 test "a phone shows an Outlaw's header, its whole board and the pencil, all at once" {
   set_time_limit(120s)

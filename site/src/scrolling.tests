@@ -1,11 +1,11 @@
-import test_tabs { BrowserTab, css, role, wait }
+import test_tabs { BrowserTab, css, open_tab, role, wait }
 import ./casebook { CaseId }
 import ./floor_plan { height, position }
 import ./geometry { Point }
 import ./playing { choose, heading, store_tracing, traced }
 import ./pointing {
-  board, finger_drag, in_view_box, is_turned, open_touch_screen, press_and_drag, scroll_to_top,
-  slide_to, tap_along, touch,
+  board, finger_drag, in_view_box, is_turned, mouse_drag, on_the_plan, open_touch_screen,
+  press_and_drag, scroll_to_top, slide_to, tap_along, touch,
 }
 import ./spots { Spot }
 import ./viewing { is_in_view, is_on_screen, screens, small_screens, swipe, swipes_to }
@@ -205,6 +205,16 @@ test "a swipe from any part of the board that draws nothing scrolls the page, an
   }
 
   expect tab.stored(:local, "casebook") is none
+}
+
+test "a mouse's drag on the board never scrolls the page" {
+  set_time_limit(120s)
+  tab = open_tab("/")
+  tab.resize(390, 664)
+  box = tab.bounding_box(board)
+  from = Point(box.x, box.y) + in_view_box(tab, position(:gnome)) * (box.width / height)
+  mouse_drag(tab, [position(:gnome), on_the_plan(tab, from - Point(0.0, 90.0))])
+  expect tab.bounding_box(board) == box and traced(tab) == 0
 }
 
 // Undo stays where it is.
