@@ -5,11 +5,12 @@ import ./floor_plan { position }
 import ./game
 import ./marks
 import ./pen
-import ./places { Here, Places, Signpost }
+import ./places { Here, Places }
 import ./replay
 import ./runner { Runner, TracksSoFar }
 import ./scenery { Ground, GroundPatterns, Scenery }
 import ./screen
+import ./signpost { Signpost }
 import ./spotlight { Spotlight }
 import ./stroke { spot_reach }
 import ./tracks { PrintShapes, Track, Yarn, coordinates, path_of, placement_of }

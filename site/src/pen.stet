@@ -1,12 +1,11 @@
 // The pointer, as it draws a stroke on the board, or an arrow if the pencil is on.
 import ./clues { Step }
-import ./flags { Flag, Sign }
+import ./flags { Flag }
 import ./game
 import ./geometry { Point }
-import ./hint
 import ./screen
 import ./scrolling
-import ./spots { Spot }
+import ./signpost
 import ./stroke { Aim, Lead, aim_at }
 
 // A press that moves less than this is a tap.
@@ -42,19 +41,6 @@ pub var lead: Lead? = none
 // The turning that a drag has followed last, even if it has since strayed off every track.
 var followed: Step? = none
 
-// Says where to look, when that needs saying.
-pub live flag: Flag? = if game.hint is some(given) {
-  flag_at(hint.spot_of(given), if given is :onward(_, _) { :this_way } else { :look_again })
-} else if game.attempt.route.is_empty() and @lead is none {
-  flag_at(spots.start, :start_here)
-} else if point_out_the_end.running {
-  flag_at(game.attempt.here(), :go_on)
-} else {
-  none
-}
-
-fn flag_at(spot: Spot, sign: Sign) -> Flag { Flag { sign, spot, is_turned: screen.is_turned } }
-
 fn pixel_of(event: PointerEvent) -> Point { Point(event.client_x, event.client_y) }
 
 pub fn put_down(event: PointerEvent) {
@@ -63,7 +49,7 @@ pub fn put_down(event: PointerEvent) {
     pointer: event.id,
     start: screen.point_of(event),
     pixels_down: event.y,
-    flag: @flag,
+    flag: signpost.flag,
     is_repeat: is_repeat(event),
   }
 }
@@ -125,11 +111,11 @@ fn begin(point: Point, flag: Flag?) {
   if game.outcome != :unfinished { return settle(:ignored) }
   aim = stroke.aim_of_press(game.case, game.attempt, point, flag)
   if aim is :elsewhere(_) | :nothing {
-    point_out_the_end()
+    signpost.point_out_the_end()
     return settle(:swiping)
   }
 
-  point_out_the_end.stop()
+  signpost.point_out_the_end.stop()
   settle(:drawing)
   follow(aim)
 }
@@ -177,11 +163,4 @@ pub fn drop() {
   @press = none
   @lead = none
   @followed = none
-}
-
-// While this runs, the board shows where the tracing has to go on from.
-action point_out_the_end() {
-  restart if running
-
-  await sleep(2s)
 }

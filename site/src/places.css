@@ -10,8 +10,6 @@
 }
 
 .here { fill: #fff6e650; stroke: var(--yarn); stroke-width: 4; }
-.flag { fill: var(--yarn); }
-.flag text { fill: #fff; font-size: 16px; font-weight: 700; text-anchor: middle; }
 
 @media (max-width: 700px), (max-height: 500px) {
   .spot text { font-size: 19px; }

@@ -1,10 +1,8 @@
-// The spots on the board, and the markers that stand on them.
+// The spots on the board, and the ring round the one that the tracing has reached.
 import ./dog { SleepingDog }
-import ./flags { Shape }
-import ./floor_plan { height, position, spot_radius, width }
+import ./floor_plan { position, spot_radius }
 import ./game
 import ./mystery
-import ./pen
 import ./props { Prop }
 import ./replay
 import ./screen
@@ -37,23 +35,6 @@ view Place(spot: Spot, is_disturbed: Bool) {
   </g>
 }
 
-// Rings the spot that the tracing has reached.
 pub view Here() {
   <circle class="here" r={spot_radius + 15.0} transform={standing_on(game.attempt.here())}/>
-}
-
-pub view Signpost() {
-  flag = pen.flag else return
-  Shape { origin, box, rounding, tail } = flag.shape()
-  size = box.high - box.low
-
-  <g class="flag" transform="translate({coordinates(origin)}){screen.unturn}">
-    <path d="M{tail.map(coordinates).join("L")}"/>
-    <rect x={box.low.x} y={box.low.y} width={size.x} height={size.y} rx={rounding}/>
-    if flag.sign == :start_here {
-      <text x="2" y="-3">"Start " <tspan x="0" y="13">"here"</tspan></text>
-    } else {
-      <text y="-60">{flag.sign.words}</text>
-    }
-  </g>
 }
