@@ -3,6 +3,7 @@ import ./arrows { Ends }
 import ./clues
 import ./floor_plan { position }
 import ./game
+import ./gestures
 import ./marks
 import ./pen
 import ./places { Here, Places }
@@ -22,10 +23,10 @@ pub view Board() {
     viewBox={screen.view_box}
     role="img"
     aria-label="The house and the yard"
-    on.pointerdown={if event.button == 0 { pen.put_down(event) }}
-    on.pointermove={pen.move(event)}
-    on.pointerup={pen.lift(event)}
-    on.pointercancel={pen.drop()}
+    on.pointerdown={if event.button == 0 { gestures.put_down(event) }}
+    on.pointermove={gestures.move(event)}
+    on.pointerup={gestures.lift(event)}
+    on.pointercancel={gestures.end_press()}
   >
     <defs><GroundPatterns/><PrintShapes/></defs>
     <g transform={screen.turn}>

@@ -1,7 +1,7 @@
 import test_tabs { BrowserTab, becomes_true, css, open_blank_tab, open_tab, wait }
 import ./floor_plan { position }
 import ./playing { choose, heading, prize, solution, traced }
-import ./pointing { tap }
+import ./pointing { click_at }
 
 with test_tabs
 
@@ -105,7 +105,7 @@ test "a closed case takes no Undo, hint or step, and shows no flag" {
   tab.click("Skip to the verdict")
   expect tab.is_disabled("Undo") and tab.is_disabled("Hint")
   for move in ["backspace", "ctrl+z", "h", "1", "tap"] {
-    if move == "tap" { tap(tab, position(:cat)) } else { tab.press(move) }
+    if move == "tap" { click_at(tab, position(:cat)) } else { tab.press(move) }
     expect tab.is_visible("Case closed") and tab.is_visible("11 of 11 stretches traced")
     expect prize(tab) == "3 bones earned" and tab.count(css(".flag")) == 0
   }

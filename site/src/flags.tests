@@ -7,7 +7,7 @@ import ./geometry { Bounds, Point }
 import ./lanes
 import ./playing { choose, heading, prize, store_tracing, traced }
 import ./pointing {
-  Hand, along, draw, mouse_drag, on_the_plan, open_for, open_touch_screen, point_at, tap,
+  Hand, along, click_at, draw, mouse_drag, on_the_plan, open_for, open_touch_screen, point_at,
 }
 
 with test_tabs
@@ -54,7 +54,7 @@ test "with the pencil on, a tap on \"This way\" takes no step, and the hint stay
   choose(tab, ["teddy", "cat", "mud"])
   tab.click("Hint")
   tab.press("a")
-  tap(tab, on_the_flag(tab, 0.5, 0.5))
+  click_at(tab, on_the_flag(tab, 0.5, 0.5))
   expect heading(tab) == "At the mud" and tab.texts(css(".flag")) == ["This way"]
 }
 
@@ -63,7 +63,7 @@ test "a tap on \"Look again\" takes no step" {
   tab = open_tab("/")
   choose(tab, ["teddy", "bath", "cake"])
   tab.click("Hint")
-  tap(tab, on_the_flag(tab, 0.5, 0.5))
+  click_at(tab, on_the_flag(tab, 0.5, 0.5))
   expect heading(tab) == "At the cake" and tab.texts(css(".flag")) == ["Look again"]
 }
 
@@ -104,7 +104,7 @@ test "a tap that slips along \"This way\" still takes the hinted turning, and so
   tab.click("Hint")
   (down, up) = (on_the_flag(tab, 0.35, 0.5), on_the_flag(tab, 0.55, 0.5))
   mouse_drag(tab, [down, up])
-  tap(tab, up)
+  click_at(tab, up)
   expect heading(tab) == "At the teddy" and traced(tab) == 5
 }
 
@@ -112,7 +112,7 @@ test "a press on \"Go on from here\" takes no step, though the flag goes before 
   set_time_limit(120s)
   tab = open_tab("/")
   choose(tab, ["teddy"])
-  tap(tab, position(:bone))
+  click_at(tab, position(:bone))
   point = along(4, 0.89)
   expect Flag { sign: :go_on, spot: :teddy, is_turned: false }.distance_to(point) == 0.0
   point_at(tab, point)

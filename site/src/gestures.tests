@@ -7,8 +7,8 @@ import ./geometry { Point }
 import ./levels { Level }
 import ./playing { choose, heading, prize, puppy_1, store_tracing, traced }
 import ./pointing {
-  Hand, along, at_pixel, board, draw, mouse_drag, open_for, open_touch_screen, pinch, point_at,
-  slide_to, tap, tap_along, touch,
+  Hand, along, at_pixel, board, click_at, draw, mouse_drag, open_for, open_touch_screen, pinch,
+  point_at, slide_to, tap_along, touch,
 }
 import ./spots { Spot }
 
@@ -33,7 +33,7 @@ test "a tap does what it would with a steady hand, whichever way the hand shakes
     (inside, outside) = (way.pose_at(41.0).point, way.pose_at(52.0).point)
     for (down, up) in [(inside, outside), (outside, inside)] {
       store_tracing(tab, puppy_1, [:teddy, :paint, :mud])
-      tap(tab, down)
+      click_at(tab, down)
       steady = heading(tab)
       store_tracing(tab, puppy_1, [:teddy, :paint, :mud])
       mouse_drag(tab, [down, up])
@@ -61,11 +61,11 @@ test "a later click in the same place counts, and so does a drag straight after 
   tab.double_click(board)
   expect heading(tab) == "At the teddy" and traced(tab) == 1
   wait(1s)
-  tap(tab, at_pixel(286.0, 531.0))
+  click_at(tab, at_pixel(286.0, 531.0))
   expect heading(tab) == "At the bath" and traced(tab) == 2
 
   tab.click("Start over")
-  tap(tab, position(:teddy))
+  click_at(tab, position(:teddy))
   mouse_drag(tab, [position(:teddy), position(:paint)])
   expect heading(tab) == "At the paint" and traced(tab) == 2
 }

@@ -5,8 +5,8 @@ import ./floor_plan { position }
 import ./geometry { Point }
 import ./playing { choose, heading, prize, puppy_1, store_tracing, traced }
 import ./pointing {
-  Hand, along, at_pixel, board, draw, finger_drag, open_for, open_touch_screen, point_at,
-  press_and_drag, tap, track_between,
+  Hand, along, at_pixel, board, click_at, draw, finger_drag, open_for, open_touch_screen, point_at,
+  press_and_drag, track_between,
 }
 import ./spots { Spot }
 
@@ -54,10 +54,10 @@ test "letting go finishes a track only past its middle" {
 test "a tap on a track or its far end traces it, and a tap anywhere else says where to go on" {
   set_time_limit(120s)
   tab = open_tab("/")
-  tap(tab, along(0, 0.2))
-  tap(tab, position(:paint))
+  click_at(tab, along(0, 0.2))
+  click_at(tab, position(:paint))
   expect heading(tab) == "At the paint" and tab.count(css(".flag")) == 0
-  tap(tab, along(7, 0.5))
+  click_at(tab, along(7, 0.5))
   expect traced(tab) == 2 and tab.texts(css(".flag")) == ["Go on from here"]
   wait(3s)
   expect tab.count(css(".flag")) == 0
@@ -74,7 +74,7 @@ test "the yarn in hand starts from here, even against the toes" {
 test "a double click on the last spot takes back one step, and a right click traces nothing" {
   set_time_limit(120s)
   tab = open_tab("/")
-  for spot in [Spot.teddy, :paint, :mud] { tap(tab, position(spot)) }
+  for spot in [Spot.teddy, :paint, :mud] { click_at(tab, position(spot)) }
   wait(1s)
   point_at(tab, position(:paint))
   tab.double_click(board)
@@ -92,10 +92,10 @@ test "where two turnings cross, a click takes the one on top" {
   set_time_limit(120s)
   tab = open_tab("/?level=puppy&case=5")
   choose(tab, ["flour"])
-  tap(tab, at_pixel(429.0, 279.0))
+  click_at(tab, at_pixel(429.0, 279.0))
   expect heading(tab) == "At the cat"
   tab.click("Undo")
-  tap(tab, at_pixel(385.0, 254.0))
+  click_at(tab, at_pixel(385.0, 254.0))
   expect heading(tab) == "At the mud"
 }
 
@@ -129,7 +129,7 @@ test "a rejection stays until the yarn is picked up where it stops" {
   tab = open_tab("/")
   press_and_drag(tab, [:doormat, :teddy, :paint, :mud, :cat, :basket, :cat])
   tab.pointer_up()
-  tap(tab, position(:cat))
+  click_at(tab, position(:cat))
   expect heading(tab) == "That track came later"
   press_and_drag(tab, [:mud, :tulips])
   expect heading(tab) == "At the tulips" and traced(tab) == 4
@@ -140,9 +140,9 @@ test "pressing the basket after a short cut doesn't hand the same route in again
   tab = open_tab("/?level=menace&case=1")
   press_and_drag(tab, [:doormat, :flour, :basket])
   tab.pointer_up()
-  for _ in 0..3 { tap(tab, position(:basket)) }
+  for _ in 0..3 { click_at(tab, position(:basket)) }
   expect prize(tab) == "2 bones to earn"
-  tap(tab, position(:flour))
+  click_at(tab, position(:flour))
   expect heading(tab) == "At the flour"
 }
 
@@ -171,7 +171,7 @@ test "picking up the yarn after a rejection can be put back, at no further cost"
   choose(tab, ["teddy", "paint", "mud", "cat", "basket"])
   rejection = tab.texts(css("[role=alert] > *"))
   expect rejection[0] == "The first problem is at step 4" and traced(tab) == 3
-  tap(tab, position(:mud))
+  click_at(tab, position(:mud))
   expect heading(tab) == "At the mud" and tab.count(css("[role=alert]")) == 0
   tab.click("Put it back")
   expect tab.texts(css("[role=alert] > *")) == rejection

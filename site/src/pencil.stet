@@ -1,7 +1,13 @@
-// The notebook's switch for the pencil, and its list of the tracks that can take an arrow.
+// The pencil: its tap on the board, its switch, and its list of the tracks that can take an arrow.
 import icons { Icon }
 import ./arrows { Ends }
 import ./game
+import ./geometry { Point }
+import ./stroke
+
+pub fn tap(point: Point) {
+  if stroke.scuffed_track_at(game.case, point) is some(track) { game.mark(track) }
+}
 
 pub view Pencil() {
   <div class="pencil">

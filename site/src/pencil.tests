@@ -7,7 +7,7 @@ import ./floor_plan { position }
 import ./geometry { Point }
 import ./playing { choose, heading, prize, traced }
 import ./pointing {
-  board, finger_drag, open_touch_screen, pinch, point_at, press_and_drag, tap, track_between,
+  board, click_at, finger_drag, open_touch_screen, pinch, point_at, press_and_drag, track_between,
 }
 import ./spots { Spot }
 
@@ -240,14 +240,14 @@ test "with the pencil, taps on a scuffed track draw, reverse and erase its arrow
   choose(tab, places[..steps])
   tab.press("a")
   for said in ["mud and slippers toward the mud", "mud and slippers toward the slippers", ""] {
-    tap(tab, along_track(case, :mud, :slippers, 0.8))
+    click_at(tab, along_track(case, :mud, :slippers, 0.8))
     expect arrows_in(tab) == said
   }
 
-  tap(tab, along_track(case, :gnome, :paint, 0.5))
+  click_at(tab, along_track(case, :gnome, :paint, 0.5))
   expect arrows_in(tab) == "gnome and paint toward the gnome" and traced(tab) == steps
   tab.press("a")
-  tap(tab, along_track(case, :gnome, :paint, 0.5))
+  click_at(tab, along_track(case, :gnome, :paint, 0.5))
   tab.press("a")
   expect arrows_in(tab) == "gnome and paint toward the gnome"
 }
@@ -279,20 +279,20 @@ test "at a crossing, the pencil marks only the track on top" {
   set_time_limit(120s)
   (tab, case) = (open_tab(menace), cases.generate(:menace, 1))
   tab.press("a")
-  tap(tab, crossing_of(case, (:mud, :slippers), (:flour, :paint)))
+  click_at(tab, crossing_of(case, (:mud, :slippers), (:flour, :paint)))
   expect arrows_in(tab) == "mud and slippers toward the mud"
 
   // The second point is on the middle of the track beneath, and off the middle of the one on top.
   beneath = case.curves[track_between(case, :mud, :slippers)]
   crossing = crossing_of(case, (:cat, :teddy), (:mud, :slippers))
   for point in [crossing, beneath.pose_at(beneath.distance_along(crossing) + 11.0).point] {
-    tap(tab, point)
+    click_at(tab, point)
     expect arrows_in(tab) == "mud and slippers toward the mud"
   }
 
   tab.visit("/?level=menace&case=7")
   tab.press("a")
-  tap(tab, crossing_of(cases.generate(:menace, 7), (:cat, :slippers), (:flour, :teddy)))
+  click_at(tab, crossing_of(cases.generate(:menace, 7), (:cat, :slippers), (:flour, :teddy)))
   expect arrows_in(tab) == "cat and slippers toward the cat"
 }
 

@@ -65,7 +65,7 @@ pub fn mouse_drag(tab: BrowserTab, points: [Point]) {
   tab.pointer_up()
 }
 
-pub fn tap(tab: BrowserTab, point: Point) { mouse_drag(tab, [point]) }
+pub fn click_at(tab: BrowserTab, point: Point) { mouse_drag(tab, [point]) }
 
 // This leaves the button down.
 pub fn press_and_drag(tab: BrowserTab, places: [Spot]) {

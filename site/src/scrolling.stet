@@ -2,6 +2,7 @@
 import browser
 import ./clues { Step }
 import ./game
+import ./screen
 
 var is_pointer_down = false
 
@@ -29,7 +30,13 @@ pub fn undo_in_place() {
 }
 
 // The browser can't tell a swipe on the board from a stroke, so it leaves the page to follow one.
-pub fn slide_by(down: F64) { window.scroll_by(0.0, -down) }
+// Above the notebook, the board may leave a finger nowhere else to scroll from. `pixels_down` is
+// how far below the top of the board the swipe began.
+pub fn follow_swipe(event: PointerEvent, pixels_down: F64) {
+  if screen.is_stacked and (event.touch or event.pen) {
+    window.scroll_by(0.0, pixels_down - event.y)
+  }
+}
 
 pub action bring_into_view(id: Text) {
   restart if running

@@ -5,6 +5,7 @@ import ./hint
 import ./pen
 import ./screen
 import ./spots { Spot }
+import ./stroke { Aim }
 import ./tracks { coordinates }
 
 pub live flag: Flag? = if game.hint is some(given) {
@@ -19,8 +20,13 @@ pub live flag: Flag? = if game.hint is some(given) {
 
 fn flag_at(spot: Spot, sign: Sign) -> Flag { Flag { sign, spot, is_turned: screen.is_turned } }
 
-// While this runs, the board shows where the tracing has to go on from.
-pub action point_out_the_end() {
+// After a tap or a drag that misses, the board shows for a while where the tracing has to go on
+// from.
+pub fn note_aim(aim: Aim) {
+  if aim.is_miss() { point_out_the_end() } else { point_out_the_end.stop() }
+}
+
+action point_out_the_end() {
   restart if running
 
   await sleep(2s)

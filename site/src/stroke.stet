@@ -26,6 +26,8 @@ pub type Aim =
   | elsewhere(Spot)
   | nothing
 
+pub fn Aim.is_miss(self) -> Bool { self is :elsewhere(_) | :nothing }
+
 // `followed` is the turning that a drag has been following, if there is one.
 pub fn aim_at(case: Case, attempt: Attempt, point: Point, followed: Step? = none) -> Aim {
   spot = spot_at(point) else {
@@ -38,8 +40,8 @@ pub fn aim_at(case: Case, attempt: Attempt, point: Point, followed: Step? = none
   if attempt.route.last()?.from == spot { :back } else { :elsewhere(spot) }
 }
 
-// A press means a flag that it lands on, and never a turning that's further off than the flag is.
-pub fn aim_of_press(case: Case, attempt: Attempt, point: Point, shown: Flag?) -> Aim {
+// A tap means a flag that it lands on, and never a turning that's further off than the flag is.
+pub fn aim_of_tap(case: Case, attempt: Attempt, point: Point, shown: Flag?) -> Aim {
   aim = aim_at(case, attempt, point)
   flag = shown else return aim
   gap = flag.distance_to(point)

@@ -60,7 +60,7 @@ test "a tap on or beside a flag takes no turning but the hinted one, or one that
       for up in 38..=94 by 4 {
         seen = Point(F64(across), -F64(up))
         point = position(hinted) + (if is_turned { -seen.turned() } else { seen })
-        aim = aim_of_press(case, attempt, point, flag)
+        aim = aim_of_tap(case, attempt, point, flag)
         if -32 <= across <= 32 and 52 < up < 80 { expect aim == :onward(hinted) }
         :along(lead) = aim else continue
         middle = case.curve_of(lead.step).pose_at(lead.reach).point
