@@ -3,7 +3,7 @@ import router
 import storage
 import ./arrows { Ends }
 import ./attempt { Attempt, Hint }
-import ./casebook { CaseId, Casebook }
+import ./casebook { CaseId, Casebook, Notes }
 import ./cases { Number }
 import ./clues { Objection, Step }
 import ./levels { Level }
@@ -78,11 +78,8 @@ fn resumed() -> Attempt {
 fn catch_up() {
   newest = resumed()
   if newest.route == @attempt.route { return }
-  replay.stop()
-  @hint = none
-  @considered = none
   @attempt = newest
-  if not @has_pencil { @is_pencil_on = false }
+  clear_up(is_same_case: true)
 }
 
 // A tab that's frozen, or waiting behind the Back button, isn't told of other tabs' saves.
@@ -94,10 +91,7 @@ task read_again_when_shown {
 }
 
 pub fn open(wanted: CaseId) {
-  replay.stop()
-  @hint = none
-  @considered = none
-  @is_pencil_on = false
+  clear_up(is_same_case: false)
   @id = wanted
   @case = cases.generate(wanted.level, wanted.number)
   @attempt = resumed()
@@ -116,16 +110,9 @@ pub fn go(to: Spot) {
   if @is_solved { close_case() }
 }
 
-fn rewind(count: Size) {
-  replay.stop()
-  @attempt.rewind(count)
-  tracing_changed()
-}
-
 // Goes back to an earlier step, and offers to put back the ones after it.
 pub fn drop_after(count: Size) {
   if count >= @attempt.route.size { return }
-  replay.stop()
   @attempt.drop_after(count)
   tracing_changed()
   @dropped_in = @notes.revision
@@ -139,7 +126,9 @@ pub fn put_back() {
 }
 
 pub fn undo() {
-  if not @is_solved and @attempt.route.size > 0 { rewind(@attempt.route.size - 1) }
+  if @is_solved or @attempt.route.is_empty() { return }
+  @attempt.rewind(@attempt.route.size - 1)
+  tracing_changed()
 }
 
 pub fn consider(step: Step?) { @considered = step }
@@ -152,37 +141,44 @@ pub fn ask_for_hint() {
 
 pub fn switch_pencil() { @is_pencil_on = @has_pencil and not @is_pencil_on }
 
-// This marks the newest notes that are saved, so it keeps the arrows and steps of other tabs.
-pub fn mark(track: Ends) {
-  open_id = @id
-  @saved.change(it => {
-    it.latest = open_id
-    it.page_for(open_id).mark(track)
-  })
-}
+pub fn mark(track: Ends) { save_notes(it => it.mark(track), makes_latest: true) }
 
 pub fn arrow_tip(track: Ends) -> Spot? { arrows.tip_of(@notes.arrows, track) }
 
 fn traced_places() -> List<Spot> { @attempt.route.map(step => step.to) }
 
 fn tracing_changed() {
-  @hint = none
-  @considered = none
-  if not @has_pencil { @is_pencil_on = false }
-  (open_id, places) = (@id, traced_places())
-  @saved.change(it => {
-    it.latest = open_id
-    it.page_for(open_id).retrace(places)
-  })
+  clear_up(is_same_case: true)
+  places = traced_places()
+  save_notes(it => it.retrace(places), makes_latest: true)
 }
 
 fn count_slip() {
-  (open_id, places) = (@id, traced_places())
-  @saved.change(it => it.page_for(open_id).slip(places))
+  places = traced_places()
+  save_notes(it => it.slip(places), makes_latest: false)
 }
 
 fn close_case() {
-  open_id = @id
-  @saved.change(it => it.page_for(open_id).solve())
+  save_notes(it => it.solve(), makes_latest: false)
   if not Window.matches_media("(prefers-reduced-motion: reduce)") { replay.play() }
+}
+
+// Ends all that belongs to one tracing, when that changes in any tab or another case is opened.
+fn clear_up(is_same_case: Bool) {
+  replay.stop()
+  @hint = none
+  @considered = none
+  @is_pencil_on = @is_pencil_on and is_same_case and @has_pencil
+}
+
+// Changes the newest notes that are saved on the open case, and so keeps the work of other tabs.
+// The latest case is the one that opens when the address names none. A step or an arrow makes this
+// one the latest, but a hint doesn't.
+fn save_notes(change: pure fn(edit Notes), makes_latest: Bool) {
+  // The closure runs again if another tab saves meanwhile, so it isn't allowed to read a var.
+  open_id = @id
+  @saved.change(it => {
+    if makes_latest { it.latest = open_id }
+    change(edit it.page_for(open_id))
+  })
 }
