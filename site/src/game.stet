@@ -9,6 +9,7 @@ import ./clues { Objection, Step }
 import ./levels { Level }
 import ./rebuttal { rebut }
 import ./replay
+import ./scrolling
 import ./spots { Spot }
 
 live saved = storage.slot("casebook", Casebook {}, on.outside_change: catch_up())
@@ -125,7 +126,14 @@ pub fn put_back() {
   tracing_changed()
 }
 
+// Undo may be pressed again and again at one point, so the page mustn't slide as the notebook
+// shrinks.
 pub fn undo() {
+  step_back()
+  scrolling.keep_place()
+}
+
+pub fn step_back() {
   if @is_solved or @attempt.route.is_empty() { return }
   @attempt.rewind(@attempt.route.size - 1)
   tracing_changed()

@@ -1,7 +1,6 @@
 // Playing by keyboard.
 import widgets/shortcuts { Command }
 import ./game
-import ./scrolling
 
 type Action = turn(Int) | undo | put_back | hint | pencil
 
@@ -25,7 +24,7 @@ pub fn press(event: KeyEvent) {
     :turn(index) => if not event.repeat and game.choices.get(index) is some(step) {
       game.go(step.to)
     }
-    :undo => scrolling.undo_in_place()
+    :undo => game.undo()
     :put_back => game.put_back()
     :hint => game.ask_for_hint()
     :pencil => if not event.repeat { game.switch_pencil() }

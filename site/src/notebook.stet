@@ -196,7 +196,7 @@ view Tools() {
       disabled={@is_blank or game.is_solved}
       data-tip="Take back a step"
       data-tip-keys="Backspace"
-      on.click={scrolling.undo_in_place()}
+      on.click={game.undo()}
     >
       <Icon name={icons.undo_2}/>"Undo"
     </button>

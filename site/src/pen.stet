@@ -21,7 +21,7 @@ pub fn tap(point: Point, flag: Flag?) {
   match aim {
     :onward(spot) => game.go(spot)
     :along(lead) => game.go(lead.step.to)
-    :back => game.undo()
+    :back => game.step_back()
     :here | :elsewhere(_) | :nothing => {}
   }
 }
@@ -67,7 +67,7 @@ fn follow(aim: Aim) {
   @lead = none
   match aim {
     :onward(spot) => game.go(spot)
-    :back => game.undo()
+    :back => game.step_back()
     :along(lead) => {
       @lead = lead
       @followed = lead.step

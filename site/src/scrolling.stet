@@ -23,9 +23,9 @@ fn note_foot() {
   @foot = if window.scroll_y > 0.0 { window.scroll_y + F64(window.inner_height) } else { 0.0 }
 }
 
-pub fn undo_in_place() {
+// Keeps the page where it's scrolled to, until the tracing next changes.
+pub fn keep_place() {
   note_foot()
-  game.undo()
   @undone_to = game.attempt.route
 }
 
