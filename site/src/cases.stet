@@ -3,12 +3,12 @@ import random { Rng }
 import ./clues { Overlap, Step }
 import ./curve { Curve }
 import ./geometry { Point }
-import ./levels { Level }
+import ./levels { Level, Tally }
 import ./mystery { Mystery, Walk }
 import ./outlaw
 import ./wander { Leg, Wanderer }
 
-// After this many walks, the one that fits its level best will do, unless it's for an Outlaw.
+// After this many walks, the one that fits its level best will do.
 const patience = 1000
 
 pub type Number = Int where 1 <= it <= 999_999
@@ -46,24 +46,48 @@ pub fn Case.curve_of(self, step: Step) -> Curve {
 pub fn generate(level: Level, number: Number) -> Case {
   claim if level == :outlaw { outlaw.meets_the_rules(result.mystery) }
 
-  dog = Dog.all[(number - 1 + Int(level)) % Dog.all.size]
-  var rng = random.stream(number, Int(level)), wanderer = Wanderer()
+  var search = Search {
+    level,
+    dog: Dog.all[(number - 1 + Int(level)) % Dog.all.size],
+    rng: random.stream(number, Int(level)),
+    wanderer: Wanderer(),
+  }
+
+  match level.goal {
+    :near(wanted) => search.nearest_fit(wanted)
+    :outlaw_rules => search.first_outlaw()
+  }
+}
+
+type Search { level: Level, dog: Dog, rng: Rng, wanderer: Wanderer }
+
+fn Search.nearest_fit(edit self, wanted: Tally) -> Case {
   var best: Case? = none, least_misfit = Int.max_value(), tries = 0
   loop {
     if (least_misfit == 0 or tries >= patience) and best is some(found) { return found }
     tries += 1
-    legs = wanderer.wander(edit rng, level.stretches) else continue
-    found = case_of(dog, legs, pick_scuffs(edit rng, level)) else continue
-    if level == :outlaw {
-      if outlaw.qualifies(found.mystery) { return found } else { continue }
-    }
-
-    misfit = level.misfit(found.mystery)
+    found = @try_a_walk() else continue
+    misfit = levels.misfit(found.mystery, wanted)
     if misfit < least_misfit {
       least_misfit = misfit
       best = found
     }
   }
+}
+
+// An Outlaw never settles for less, so this has no limit.
+fn Search.first_outlaw(edit self) -> Case {
+  claim outlaw.meets_the_rules(result.mystery)
+
+  loop {
+    if @try_a_walk() is some(found) and outlaw.qualifies(found.mystery) { return found }
+  }
+}
+
+// It's none if the dog got stuck, or if its walk makes no mystery.
+fn Search.try_a_walk(edit self) -> Case? {
+  legs = try @wanderer.wander(edit @rng, @level.stretches)
+  case_of(@dog, legs, pick_scuffs(edit @rng, @level))
 }
 
 // The first and last stretches are never scuffed, since their direction is no secret.

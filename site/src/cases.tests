@@ -24,6 +24,11 @@ test "a case's picture has just what its evidence has" {
   }
 }
 
+fn misfit_for(level: Level, mystery: Mystery) -> Int {
+  :near(wanted) = level.goal else panic("that level isn't measured by its turnings")
+  levels.misfit(mystery, wanted)
+}
+
 test "the first cases of each level fit it, and either verdict comes up" {
   set_time_limit(120s)
   level = Level.all[each(0..5)]
@@ -31,7 +36,7 @@ test "the first cases of each level fit it, and either verdict comes up" {
   expect mysteries.all(it => if level == :outlaw {
     outlaw.qualifies(it)
   } else {
-    level.misfit(it) == 0
+    misfit_for(level, it) == 0
   })
 
   expect 0 < mysteries.count(it => it.verdict == :cake_first) < 10
@@ -80,8 +85,8 @@ test "every level's numbers give the cases that they always have" {
 test "a case that takes nearly all of the generator's patience, or all of it, stays the same" {
   set_time_limit(120s)
   (late, nearest) = (generate(:puppy, 462), generate(:menace, 317))
-  expect fingerprint(late) == "be2a4f45" and Level.puppy.misfit(late.mystery) == 0
-  expect fingerprint(nearest) == "f175acb6" and Level.menace.misfit(nearest.mystery) == 1
+  expect fingerprint(late) == "be2a4f45" and misfit_for(:puppy, late.mystery) == 0
+  expect fingerprint(nearest) == "f175acb6" and misfit_for(:menace, nearest.mystery) == 1
 }
 
 // A plain model of the brief, which shares no code with the judge. A dog walks the route with paws
