@@ -16,7 +16,8 @@ test "a tracing can't jump, or use a stretch again" {
 
 test "a tracing is judged only when it reaches the basket" {
   expect traced(bath_first[..7]).outcome() == :unfinished
-  expect traced(bath_first).outcome() == :rejected(Objection { at: 2, clue: :overlap(2) })
+  expect traced(bath_first).outcome()
+    == :rejected(Objection { at: 2, fault: :contradicts(:overlap(2)) })
   expect traced(cake_first).outcome() == :solved(:cake_first)
 }
 

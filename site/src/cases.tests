@@ -153,10 +153,10 @@ test "whatever the route, a rejection speaks of the tracks at fault, and points 
     :rejected(objection) = attempt.outcome() else continue
     (route, at) = (attempt.route, objection.at)
     shown = rebut(case, route, objection)
-    at_fault: List<Int> = match objection.clue {
-      :toes => [route[at].stretch]
-      :stain(_) => [route[at - 1].stretch, route[at].stretch]
-      :overlap(under) => [under, route[at].stretch]
+    at_fault: List<Int> = match objection.fault {
+      :contradicts(:toes) => [route[at].stretch]
+      :contradicts(:stain(_)) => [route[at - 1].stretch, route[at].stretch]
+      :contradicts(:overlap(under)) => [under, route[at].stretch]
       :left_over(stretch) => [stretch]
     }
 
@@ -167,7 +167,7 @@ test "whatever the route, a rejection speaks of the tracks at fault, and points 
       expect shown.detail.starts_with("You went from the {step.from.label} to the {step.to.label}")
     }
 
-    if objection.clue is :stain(carried) {
+    if objection.fault is :contradicts(:stain(carried)) {
       found = case.mystery.evidence.stretches[route[at].stretch].prints
       expect shown.detail.contains("along {found.label()} prints")
       expect shown.detail.ends_with("should be {carried.label()}.")

@@ -15,14 +15,19 @@ pub data Evidence { stretches: List<Stretch>, overlaps: List<Overlap> }
 // A route is a list of these.
 pub data Step { stretch: Int, from: Spot, to: Spot }
 
+// What can speak against one step.
 pub type Clue =
-  | toes                     // They point against the step.
-  | stain(carried: Prints)   // The paws would have left other prints than these.
-  | overlap(under: Int)      // The step lies on top of a stretch that hasn't been walked yet.
+  | toes                    // They point against the step.
+  | stain(carried: Prints)  // The paws would have left other prints than these.
+  | overlap(under: Int)     // The step lies on top of a stretch that hasn't been walked yet.
+
+// What can be wrong with a whole route.
+pub type Fault =
+  | contradicts(Clue)
   | left_over(stretch: Int)  // The dog is asleep, and this stretch was never walked.
 
-// `at` is the index of the step that the clue contradicts.
-pub data Objection { at: Int, clue: Clue }
+// `at` is the index of the step that a clue contradicts, or else the route's length.
+pub data Objection { at: Int, fault: Fault }
 
 pub fn Stretch.joins(self, one: Spot, other: Spot) -> Bool {
   claim result == [(@from, @to), (@to, @from)].has((one, other))
@@ -97,11 +102,11 @@ pub spec fn is_solution(evidence: Evidence, route: [Step]) -> Bool {
 // Whether what an objection tells the player is true.
 pub spec fn is_true_of(objection: Objection, evidence: Evidence, route: [Step]) -> Bool {
   at = objection.at
-  match objection.clue {
+  match objection.fault {
     :left_over(stretch) =>
       at == route.size and 0 <= stretch < evidence.stretches.size and not has_walked(route, stretch)
-    else =>
-      0 <= at < route.size and speaks_against(objection.clue, evidence, route[..at], route[at])
+    :contradicts(clue) =>
+      0 <= at < route.size and speaks_against(clue, evidence, route[..at], route[at])
   }
 }
 
@@ -113,7 +118,6 @@ spec fn speaks_against(clue: Clue, evidence: Evidence, before: [Step], step: Ste
       carried == paws.leaving(step.from, arriving(evidence, before)) and carried != stretch.prints
     :overlap(under) =>
       evidence.overlaps.has(Overlap { top: step.stretch, under }) and not has_walked(before, under)
-    :left_over(_) => false
   }
 }
 
@@ -156,7 +160,9 @@ pub fn first_misstep(evidence: Evidence, route: [Step]) -> Objection? {
   }
 
   for at, step in route {
-    if clue_against(evidence, route[..at], step) is some(clue) { return Objection { at, clue } }
+    if clue_against(evidence, route[..at], step) is some(clue) {
+      return Objection { at, fault: :contradicts(clue) }
+    }
   }
 
   none
@@ -173,7 +179,7 @@ pub fn judge(evidence: Evidence, route: [Step]) -> Objection? {
   if first_misstep(evidence, route) is some(objection) { return objection }
   for stretch in 0..evidence.stretches.size {
     if not has_walked(route, stretch) {
-      return Objection { at: route.size, clue: :left_over(stretch) }
+      return Objection { at: route.size, fault: :left_over(stretch) }
     }
   }
 

@@ -31,7 +31,7 @@ pub fn tally_of(mystery: Mystery) -> Tally {
       match clues.clue_against(mystery.evidence, before, step) {
         some(:stain(_)) => tally.stains += 1
         some(:overlap(_)) => tally.overlaps += 1
-        some(_) => {}
+        some(:toes) => {}
         none => tally.traps += 1
       }
     }

@@ -12,10 +12,10 @@ pub data Rebuttal { title: Text, detail: Text, stretches: List<Int>, focus: Poin
 
 pub fn rebut(case: Case, route: [Step], objection: Objection) -> Rebuttal {
   at = objection.at
-  match objection.clue {
-    :toes => wrong_way(case, route[at])
-    :stain(carried) => wrong_prints(case, route[..at], route[at], carried)
-    :overlap(under) => too_soon(case, route[at], under)
+  match objection.fault {
+    :contradicts(:toes) => wrong_way(case, route[at])
+    :contradicts(:stain(carried)) => wrong_prints(case, route[..at], route[at], carried)
+    :contradicts(:overlap(under)) => too_soon(case, route[at], under)
     :left_over(stretch) => missed(case, stretch)
   }
 }

@@ -29,7 +29,7 @@ pub fn why_not(evidence: Evidence, reason: Reason) -> Text {
     :contradicts(:stain(carried)) => "The prints should be {carried.label()}."
     :contradicts(:overlap(under)) =>
       "It lies on {track_name(evidence.stretches[under])}, which has to come first."
-    :contradicts(:left_over(_)) | :early_nap => "It isn't nap time yet."
+    :early_nap => "It isn't nap time yet."
     :dead_end => "No clue yet, but it's a dead end."
   }
 }
