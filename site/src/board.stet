@@ -4,7 +4,7 @@ import ./clues
 import ./floor_plan { position }
 import ./game
 import ./gestures
-import ./marks
+import ./arrow_places
 import ./pen
 import ./places { Here, Places }
 import ./replay
@@ -88,11 +88,11 @@ view Arrows() {
 }
 
 view Arrow(track: Ends, is_backward: Bool) {
-  live mark = marks.place_for(game.case, track)
+  live place = arrow_places.place_for(game.case, track)
 
   <path
     class="arrow"
-    d="M{marks.outline.map(coordinates).join("L")}z"
-    transform="{placement_of(@mark.pose)} scale({if is_backward { -@mark.scale } else { @mark.scale }})"
+    d="M{arrow_places.outline.map(coordinates).join("L")}z"
+    transform="{placement_of(@place.pose)} scale({if is_backward { -@place.scale } else { @place.scale }})"
   />
 }

@@ -40,7 +40,7 @@ test "a second solution, or a verdict that needs only one kind of clue, wouldn't
   expect misled_without_overlaps(twenty_four) is none and not qualifies(twenty_four)
 }
 
-// A plain model of the ticket's words, which shares no code with the judge or the check. A dog
+// A plain model of README.md's four rules, which shares no code with the judge or the check. A dog
 // tries every way through the picture, with paws of its own.
 type Ignored = nothing | stains | overlaps
 data Rover { at: Spot = :doormat, used: List<Int> = [], seen: List<Spot> = [] }

@@ -4,9 +4,9 @@ import ./spots { Spot }
 import ./stroke
 
 // Points round an arrow, about a unit apart.
-fn rim_of(mark: Mark, way: F64) -> List<Point> {
-  heading = mark.pose.heading * way * mark.scale
-  corners = outline.map(it => mark.pose.point + heading * it.x + heading.turned() * it.y)
+fn rim_of(place: ArrowPlace, way: F64) -> List<Point> {
+  heading = place.pose.heading * way * place.scale
+  corners = outline.map(it => place.pose.point + heading * it.x + heading.turned() * it.y)
   var rim = List<Point>()
   for index, from in corners {
     to = corners[(index + 1) % corners.size]
@@ -21,10 +21,10 @@ fn rim_of(mark: Mark, way: F64) -> List<Point> {
 fn expect_room_for_arrows(case: Case) {
   for index, stretch in case.mystery.evidence.stretches {
     if not stretch.is_scuffed { continue }
-    mark = place_for(case, arrows.ends_of(stretch))
-    rim = rim_of(mark, 1.0) + rim_of(mark, -1.0)
-    expect case.curves[index].distance_to(mark.pose.point) < 0.1
-    expect stroke.scuffed_track_at(case, mark.pose.point) == arrows.ends_of(stretch)
+    place = place_for(case, arrows.ends_of(stretch))
+    rim = rim_of(place, 1.0) + rim_of(place, -1.0)
+    expect case.curves[index].distance_to(place.pose.point) < 0.1
+    expect stroke.scuffed_track_at(case, place.pose.point) == arrows.ends_of(stretch)
     for other, curve in case.curves {
       expect other == index or rim.all(point => not curve.passes_within(point, 14.5))
     }
