@@ -17,5 +17,3 @@
 
 .buttons { display: flex; gap: 0.4rem; }
 .buttons button { flex: auto; }
-
-:global(.stacked) .diary { flex: none; height: 9rem; }

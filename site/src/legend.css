@@ -1,5 +1,4 @@
-.legend { display: flex; flex-wrap: wrap; grid-column: 1 / -1; gap: 1rem 1.75rem; margin-top: 1rem; }
-:global(.stacked) .legend { margin-top: 0; }
+.legend { display: flex; flex-wrap: wrap; gap: 1rem 1.75rem; margin-top: 1rem; }
 article { display: flex; flex: 1 1 15rem; align-items: center; gap: 0.8rem; }
 .stains { flex: 1.6 1 27rem; }
 .toes { flex: 1.5 1 22.5rem; }
@@ -10,9 +9,3 @@ p { margin: 0; color: var(--muted-foreground); font-size: 0.875rem; line-height:
 figure { display: grid; margin: 0; }
 figcaption { margin: 0; color: var(--muted-foreground); font-size: 0.75rem; text-align: center; }
 .crossing { flex: none; width: 5.25rem; height: auto; border-radius: 0.5rem; }
-
-@media (max-width: 500px) {
-  .legend { padding: 0.5rem; }
-  .samples { display: grid; grid-template-columns: auto auto; }
-  .crossing { width: 7.45rem; }
-}

@@ -35,11 +35,8 @@ progress { width: 100%; }
 
 .tools { display: grid; grid-template-columns: repeat(3, auto); column-gap: 0.4rem; }
 .tools button { padding-inline: 0.5rem; }
-.offer { grid-column: 1 / -1; order: 1; }
+.offer { grid-column: 1 / -1; grid-row: 2; }
 .offer button { width: 100%; margin-top: 0.4rem; }
-
-/* A closed case has nothing to undo, and its verdict comes first. */
-.closed .tools { order: 1; }
 
 .entry :global(.kicker) { margin: 0; color: var(--primary-text); font-size: 0.85rem; font-weight: 600; }
 
@@ -50,22 +47,3 @@ progress { width: 100%; }
 .trail li { margin: 0; }
 .trail li:not(:last-child)::after { content: "›"; margin-inline: 0.3rem; color: var(--muted-foreground); }
 .trail button { font-size: inherit; }
-
-/* Under the board, the tools are in reach of it, and then comes what has just happened. */
-:global(.stacked) .notebook { gap: 0.7rem; padding: 0.8rem; }
-:global(.stacked) .entry { order: -1; }
-:global(.stacked) .title { margin-bottom: -0.5rem; }
-:global(.stacked) .notebook:not(.closed) .tools { order: -3; }
-:global(.stacked) .closed .tools { position: sticky; bottom: 0; margin: -0.4rem; padding: 0.4rem; background: var(--card); }
-
-/* The notebook is narrow on a phone's side. */
-@media (orientation: landscape) and (max-height: 500px) {
-  .tools button { gap: 0.25rem; padding-inline: 0.3rem; font-size: 0.9rem; }
-}
-
-/* A short screen has to hold all of a rejection's words. Beside the board, they're level with it. */
-@media (max-height: 640px) {
-  .rejection { gap: 0.5rem; font-size: 0.9rem; line-height: 1.35; }
-  .rejection h3 { font-size: 1.1rem; }
-  .entry:has(.rejection) { order: -1; }
-}

@@ -10,6 +10,3 @@ small { color: var(--muted-foreground); font-size: 0.8rem; font-weight: 400; }
 .guesses button { justify-content: space-between; width: 100%; padding-inline: 0.3rem; outline-offset: -2px; text-align: start; white-space: normal; }
 .guesses small { flex: none; }
 .drawn { color: inherit; font-weight: 600; }
-
-/* Under the board, the switch comes early, so that the two are in view together. */
-:global(.stacked) .pencil { order: -2; }

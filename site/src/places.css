@@ -10,7 +10,3 @@
 }
 
 .here { fill: #fff6e650; stroke: var(--yarn); stroke-width: 4; }
-
-@media (max-width: 700px), (max-height: 500px) {
-  .spot text { font-size: 19px; }
-}

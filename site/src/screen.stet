@@ -1,25 +1,23 @@
-// How the page suits its screen. On a phone that's held upright, the board is turned a quarter
-// turn so as to fill it.
+// What the drawing and the pointer need to know of the layout, which site/layout.css decides.
+import browser
 import ./floor_plan { height, width }
 import ./geometry { Point }
 
-// On a screen that's any nearer to square, the board is larger as it is.
-const upright_phone = "(max-aspect-ratio: 12/13) and (max-width: 700px)"
-
-// A phone's side of 640 has the notebook beside the board. A window of that width that's as tall as
-// 469 has room for the board right across it.
-const narrow = "(orientation: portrait), (width < 640px), (width = 640px) and (min-height: 469px)"
-
-pub var is_turned = Window.matches_media(upright_phone)
+// On a phone that's held upright, the board is turned a quarter turn so as to fill it.
+pub var is_turned = layout_says("--is-turned")
 
 // Whether the notebook is under the board, and not beside it.
-pub var is_stacked = Window.matches_media(narrow)
+pub var is_stacked = layout_says("--is-stacked")
+
+fn layout_says(property: Str) -> Bool {
+  window.get_computed_style(document.document_element).get_property_value(property).trim() == "yes"
+}
 
 task follow_window {
   loop {
     await Window.wait_for(["resize"])
-    @is_turned = Window.matches_media(upright_phone)
-    @is_stacked = Window.matches_media(narrow)
+    @is_turned = layout_says("--is-turned")
+    @is_stacked = layout_says("--is-stacked")
   }
 }
 

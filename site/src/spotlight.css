@@ -2,6 +2,3 @@
 .shade { fill: #21140a; opacity: 0.55; transition: opacity 0.4s; @starting-style { opacity: 0; } }
 .clue { fill: none; stroke: #ffd83d; stroke-width: 5; }
 .close-up { display: block; width: 100%; max-width: 20rem; height: auto; margin-inline: auto; border-radius: 0.7rem; background: #9dbf72; }
-
-/* Under the board, it shares the screen with the rejection's words. */
-:global(.stacked) .close-up { max-width: min(20rem, 30svh); }
