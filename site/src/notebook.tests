@@ -1,7 +1,7 @@
-import test_tabs { css, open_tab }
+import test_tabs { BrowserTab, css, open_tab }
 import ./cases
 import ./clues { Stretch }
-import ./playing { choose, heading, solution, traced }
+import ./playing { choose, heading, prize, solution, traced }
 
 with test_tabs
 
@@ -99,4 +99,35 @@ test "at every turning of a scuffed case, the notebook says just what each track
 test "a track's name doesn't say which way it was walked" (stretch: Stretch) {
   expect words.track_name(stretch)
     == words.track_name(Stretch { ..stretch, from: stretch.to, to: stretch.from })
+}
+
+fn prints_ahead(tab: BrowserTab) -> List<Text> {
+  tab.texts(css(".choices button")).map(it => it.cut('.').0.trim())
+}
+
+test "README.md's example runs as shown" {
+  set_time_limit(120s)
+  tab = open_tab("/?level=puppy&case=1")
+  expect prints_ahead(tab).size == 1
+  choose(tab, ["teddy"])
+  expect prints_ahead(tab) == [
+    "To the bath faint mud, heading there",
+    "To the paint clean, heading there",
+    "To the tulips fading mud, coming back",
+  ]
+  choose(tab, ["paint", "mud"])
+  expect prints_ahead(tab) == [
+    "To the cat fresh mud, heading there",
+    "To the flour fresh flour, coming back",
+    "To the tulips fresh mud, heading there",
+  ]
+  expect tab.has_text("To the cat", "on top of the track between the teddy and the tulips")
+  choose(tab, ["tulips"])
+  for place in ["teddy", "bath", "cake", "flour", "mud", "cat", "basket"] {
+    expect prints_ahead(tab).size == 1
+    choose(tab, [place])
+  }
+
+  tab.click("Skip to the verdict")
+  expect heading(tab) == "The cake fell after the bath" and prize(tab) == "3 bones earned"
 }
