@@ -1,7 +1,6 @@
 // Where on its track an arrow is drawn.
 import ./arrows { Ends }
 import ./cases { Case }
-import ./clues { Step }
 import ./curve { Curve, Pose }
 import ./floor_plan { position, spot_edge, spot_radius, track_paint }
 import ./gait { footfalls }

@@ -1,7 +1,7 @@
 // The four rules that make a mystery an Outlaw.
 import ./clues { Evidence, Step, agrees, has_walked, is_solution, is_stroke }
 import ./mystery { Mystery, Verdict, verdict_of }
-import ./solver { begins_with, is_open }
+import ./solver { is_open }
 import ./spots
 
 // The rules, as a player would be told them.
